@@ -1,0 +1,18 @@
+# Notes
+
+## Open questions
+- **Should accented and non-Latin initials be drawn?** The spec says "any pair of initials", and also
+  "a small built-in stroke alphabet". The alphabet is A to Z. Any other letter, such as É, is refused
+  with a message, since dropping the accent would quietly change someone's name.
+- **Is a feature hidden if it crosses on top of another letter?** We say no, since all of it can be
+  seen. It's hidden if a gap would be cut in it, or if another letter touches it without crossing.
+- **Do a letter's own strokes weave, as in the middle of an X?** We say no. They're joined, and a
+  crossing is always between two letters.
+
+## Rules that must always hold
+1. Every letter passes over another at least once, and under another at least once.
+2. Each crossing has exactly one upper stroke. It's drawn whole, and the lower one has a gap.
+3. No identifying feature, such as the tail of a Q, is hidden.
+4. No strokes cross at a shallow angle, no junction is crowded, and no two letters' ink touches.
+5. Any pair of initials gets a monogram, in each of the three frames.
+6. The monogram has the initials that were asked for, in order from left to right, inside its frame.
