@@ -9,6 +9,9 @@ pub fn distance(a: Point, b: Point) -> F64 { (a - b).length() }
 
 pub fn mix(from: F64, to: F64, fraction: F64) -> F64 { from + (to - from) * fraction }
 
+// Rises from 0 to 1 as its argument does, but starts and stops gently.
+pub fn ease(fraction: F64) -> F64 { fraction * fraction * (3.0 - 2.0 * fraction) }
+
 // A range of distances along a stroke.
 pub data Span { from: F64, to: F64 }
 
