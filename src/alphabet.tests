@@ -20,10 +20,11 @@ test "every letter is in one piece" {
   for form in letter.forms() {
     var apart = inked(letter, form)
     var joined: List<Ribbon> = [apart.remove(0)]
-    while not apart.is_empty() {
-      next = apart.find_where(a => joined.any(b => touches(a, b) or touches(b, a)))
-      joined.push(apart.remove(next else panic("a stroke of {letter.capital()} is loose")))
+    while apart.find_where(a => joined.any(b => touches(a, b) or touches(b, a))) is some(next) {
+      joined.push(apart.remove(next))
     }
+
+    expect apart.is_empty()
   }
 }
 
