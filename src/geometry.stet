@@ -15,6 +15,8 @@ pub fn ease(fraction: F64) -> F64 { fraction * fraction * (3.0 - 2.0 * fraction)
 // A range of distances along a stroke.
 pub data Span { from: F64, to: F64 }
 
+pub fn Span.has(self, along: F64) -> Bool { @from <= along <= @to }
+
 pub fn Span.overlaps(self, other: Span) -> Bool { @from <= other.to and other.from <= @to }
 
 pub fn Span.contains(self, other: Span) -> Bool { @from <= other.from and other.to <= @to }

@@ -19,7 +19,7 @@ pub data Rung { along: F64, center: Point, left: Point, right: Point }
 // 0 is the left edge, and 1 is the right.
 pub fn Rung.at(self, across: F64) -> Point { @left.mix(@right, across) }
 
-fn Rung.mix(self, other: Rung, fraction: F64) -> Rung {
+pub fn Rung.mix(self, other: Rung, fraction: F64) -> Rung {
   Rung {
     along: geometry.mix(@along, other.along, fraction),
     center: @center.mix(other.center, fraction),
@@ -74,6 +74,18 @@ pub fn Ribbon.rung(self, along: F64) -> Rung { rung_at(@rungs, along) }
 // The piece of the center line that leads from this rung to the next.
 pub fn Ribbon.link(self, index: Size) -> Segment {
   Segment { start: @rungs[index].center, end: @rungs[index + 1].center }
+}
+
+// How far along the stroke a point on this edge of its outline is.
+pub fn Ribbon.along_outline(self, edge: Size, place: Point) -> F64 {
+  side = @outline.edge(edge)
+  fraction = if side.length() == 0.0 { 0.0 } else { distance(side.start, place) / side.length() }
+  geometry.mix(@along_corner(edge), @along_corner((edge + 1) % @outline.corners.size), fraction)
+}
+
+// The outline goes up the right edge and comes back down the left.
+fn Ribbon.along_corner(self, corner: Size) -> F64 {
+  @rungs[min(corner, 2 * @rungs.size - 1 - corner)].along
 }
 
 fn rung_at(rungs: [Rung], along: F64) -> Rung {
