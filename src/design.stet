@@ -1,0 +1,78 @@
+// Turns a placement of letters into a woven design, or says why it's rejected.
+import ./alphabet { Form, Letter }
+import ./crossings { Glyph }
+import ./frame { Frame }
+import ./gaps
+import ./geometry { Point, Polygon, point }
+import ./ribbon { Pen, Ribbon }
+import ./stroke { Stroke }
+import ./weave { Weave }
+
+// Where one letter goes among the others. The units don't matter, since the whole group is then
+// fitted to its frame. `stretch` multiplies the letter's natural width.
+pub data Spot { letter: Letter, form: Form, center: Point, height: F64, stretch: F64 }
+
+pub fn Spot.size(self) -> Point { point(@letter.width * @stretch, 1.0) * @height }
+
+pub data Placement { spots: List<Spot>, pen: Pen }
+
+pub data OutsideFrame {}
+
+pub type Design {
+  pub readonly frame: Frame,
+  // Its spots are in the frame's units.
+  pub readonly placement: Placement,
+  pub readonly glyphs: List<Glyph>,
+  pub readonly weave: Weave,
+}
+  // So the weave's rules are about every letter that's drawn.
+  claim @weave.letter_count == @glyphs.size
+  claim every woven in @weave.crossings { woven.crossing.angle >= 35.0 }
+
+pub fn Design.new(proposed: Placement, frame: Frame) -> Design {
+  placement = fitted(proposed, frame)
+  glyphs = placement.spots.map(spot => Glyph {
+    ribbons: strokes_at(spot).map(skeleton => Ribbon(skeleton, placement.pen)),
+  })
+
+  for glyph in glyphs {
+    for inked in glyph.ribbons {
+      if inked.outline.corners.any(corner => frame.reach(corner) > 1.0) { fail OutsideFrame {} }
+    }
+  }
+
+  woven = Weave(crossings.find(glyphs, placement.pen), glyphs.size)
+  Design { frame, placement, glyphs, weave: woven }
+}
+
+// The shapes to fill for one of the letters.
+pub fn Design.ink(self, letter: Size) -> List<Polygon> {
+  gaps.pieces(letter, @glyphs, @weave, @placement.pen)
+}
+
+fn strokes_at(spot: Spot) -> List<Stroke> {
+  corner = spot.center - spot.size() / 2.0
+  spot.letter.strokes(spot.form).map(skeleton => skeleton.stretched(spot.size() / 100.0, corner))
+}
+
+// Centers the letters, and makes them as large as they can be with room left for their ink.
+fn fitted(placement: Placement, frame: Frame) -> Placement {
+  var places = List<Point>()
+  for spot in placement.spots {
+    for skeleton in strokes_at(spot) {
+      for node in skeleton.nodes { places.push(node.at) }
+    }
+  }
+
+  middle = frame.middle_of(places)
+  reach = places.map(place => frame.reach(place - middle)).max() else panic("letters have strokes")
+  room = 1.0 - frame.reach(point(11.0, 4.0) * placement.pen.size)
+  scale = room / reach
+  spots = placement.spots.map(spot => Spot {
+    ..spot,
+    center: (spot.center - middle) * scale,
+    height: spot.height * scale,
+  })
+
+  Placement { ..placement, spots }
+}

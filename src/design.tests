@@ -1,0 +1,31 @@
+fn spot(letter: Letter, x: F64, y: F64, height: F64 = 1.0) -> Spot {
+  Spot { letter, form: :roman, center: point(x, y), height, stretch: 1.0 }
+}
+
+fn design_of(spots: [Spot], frame: Frame = :round) -> Design {
+  Design(Placement { spots, pen: Pen { size: 0.5 } }, frame)
+}
+
+test "two rings link, and fill their frame whatever size they were proposed at" {
+  (frame, size) = (each(Frame.all), each(0.01, 1.0, 500.0))
+  linked = design_of([spot(:o, 0.0, 0.0, size), spot(:o, size / 2.0, 0.0, size)], frame)
+  expect linked.weave.crossings.size == 2 and linked.weave.unevenness == 0
+
+  reaches = (linked.ink(0) + linked.ink(1))
+    .flat_map(piece => piece.corners)
+    .map(corner => frame.reach(corner))
+  expect reaches.max() is some(farthest) and 0.9 < farthest <= 1.0
+}
+
+test "letters that don't overlap aren't a monogram" {
+  expect design_of([spot(:o, 0.0, 0.0), spot(:o, 2.0, 0.0)]) fails weave.Fault.too_few_crossings
+}
+
+test "a placement that hides the tail of a Q is rejected" {
+  // This ring crosses the tail as well as the bowl. The tail stays on top, so that's allowed.
+  ringed = design_of([spot(:q, 0.0, 0.0), spot(:o, 0.5, -0.55)])
+  expect ringed.weave.crossings.any(woven => woven.over().letter == 0 and woven.over().stroke == 1)
+
+  // The middle of this Z's diagonal lies across the tail, so one of them would be cut.
+  expect design_of([spot(:q, 0.0, 0.0), spot(:z, 0.4, -0.55)]) fails weave.Fault.hidden_feature
+}
