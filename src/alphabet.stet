@@ -1,5 +1,6 @@
 // The built-in stroke alphabet. Each letter is designed in a square from 0 to 100, and lists its
 // strokes in the order in which they'd be written.
+import ./geometry { point }
 import ./stroke { Stroke, bar, curve, stem }
 
 // `width` is the letter's natural width, for a height of 1.
@@ -35,7 +36,7 @@ pub table Letter | width: F64 {
 pub fn Letter.capital(self) -> Text { @name.upper_ascii() }
 
 // A plain L can cross another only once, however they're stretched, and that's too few to weave.
-// So the letters with the fewest strokes have a swash form too.
+// An H and a W cross only at shallow angles. So such letters have a swash form too.
 pub type Form = roman | swash
 
 pub fn Letter.forms(self) -> List<Form> {
@@ -124,15 +125,7 @@ fn roman_strokes(letter: Letter) -> List<Stroke> {
       stem((50, 0), (50, 100), thick, :serif, :serif),
       bar(0, 100, 0, :square, :square).identifying(0.4, 0.6),
     ]
-    :j => [
-      bar(26, 108, 100, :square, :square),
-      curve(
-        [(74, 100, 270, thick), (74, 32, 270, thick), (34, -1, 180, thin), (0, 28, 80, thin)],
-        :joined,
-        :drop,
-      )
-        .identifying(0.8, 1.0),  // the hook
-    ]
+    :j => [bar(26, 108, 100, :square, :square), hook()]
     :k => [
       stem((0, 0), (0, 100), thick, :serif, :serif),
       stem((0, 44), (90, 100), thin, :joined, :serif).identifying(0.0, 0.25),  // the knee
@@ -233,6 +226,14 @@ fn roman_strokes(letter: Letter) -> List<Stroke> {
 
 fn swash_strokes(letter: Letter) -> List<Stroke>? {
   match letter {
+    :j => [
+      curve(
+        [(-8, 56, 170, thin), (-36, 78, 90, 0.5), (10, 100, 0, thin), (108, 100, 0, thin)],
+        :drop,
+        :square,
+      ),
+      hook(),
+    ]
     :l => [
       curve([(-32, 70, 120, thin), (-4, 100, 0, thin), (20, 100, 0, thin)], :drop, :joined),
       stem((20, 0), (20, 100), thick, :left_serif, :square),
@@ -247,8 +248,32 @@ fn swash_strokes(letter: Letter) -> List<Stroke>? {
       ).identifying(0.62, 0.76),
       stem((58, 0), (58, 100), thick, :serif, :joined),
     ]
+    :a => [flourish(letter, :foot_left)] + roman_strokes(letter)
+    :f | :h | :k | :m | :r | :u | :x => [flourish(letter, :head_left)] + roman_strokes(letter)
+    :n | :v | :w | :y =>
+      [flourish(letter, :head_left)] + roman_strokes(letter) + [flourish(letter, :head_right)]
     else => none
   }
+}
+
+// Where a flourish starts, and which way it goes along each axis.
+table Corner | x: F64 | y: F64 | sideways: F64 | vertically: F64 {
+  head_left  | 0.0    | 100.0  | -1.0          | -1.0
+  head_right | 100.0  | 100.0  | 1.0           | -1.0
+  foot_left  | 0.0    | 0.0    | -1.0          | 1.0
+}
+
+// A hairline that leaves a corner sideways, and curls back toward the letter's middle height.
+fn flourish(letter: Letter, corner: Corner) -> Stroke {
+  curl = curve(
+    [(0, 0, 0, thin), (16, 0, 0, thin), (44, 22, 90, 0.3), (30, 40, 170, thin)],
+    :joined,
+    :drop,
+  )
+  curl.stretched(
+    point(corner.sideways / letter.width, corner.vertically),
+    point(corner.x, corner.y),
+  )
 }
 
 // Leaves the top of a stem, swells out to `right`, and comes back at the height `bottom`.
@@ -265,6 +290,17 @@ fn bowl(right: F64, bottom: F64) -> Stroke {
     :joined,
     :joined,
   )
+}
+
+// The stem of a J.
+fn hook() -> Stroke {
+  knots: [stroke.Knot; 4] = [
+    (74, 100, 270, thick),
+    (74, 32, 270, thick),
+    (34, -1, 180, thin),
+    (0, 28, 80, thin),
+  ]
+  curve(knots, :joined, :drop).identifying(0.8, 1.0)
 }
 
 // Nothing may cross the seam where a ring closes, so it's kept away from the top and the sides,

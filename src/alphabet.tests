@@ -1,4 +1,3 @@
-import ./geometry { point }
 import ./ribbon { Pen, Ribbon }
 
 fn inked(letter: Letter, form: Form) -> List<Ribbon> {

@@ -37,7 +37,7 @@ pub fn find(glyphs: [Glyph], pen: Pen) -> List<Crossing> {
 
   claim if succeeds {
     every later in 0..result.size {
-      every earlier in 0..later { not are_crowded(result[earlier], result[later], pen) }
+      every earlier in 0..later { not are_crowded(result[earlier], result[later]) }
     }
   }
 
@@ -53,7 +53,7 @@ pub fn find(glyphs: [Glyph], pen: Pen) -> List<Crossing> {
   }
 
   for later in 0..found.size {
-    if found[..later].any(earlier => are_crowded(earlier, found[later], pen)) {
+    if found[..later].any(earlier => are_crowded(earlier, found[later])) {
       fail Fault.crowded_junction
     }
   }
@@ -67,16 +67,17 @@ fn is_in_body(pass: Pass, glyphs: [Glyph]) -> Bool {
   glyphs[pass.letter].ribbons[pass.stroke].body.contains(pass.zone)
 }
 
-// Two crossings on one stroke need a piece of it between them that's longer than a speck.
-pub fn are_crowded(a: Crossing, b: Crossing, pen: Pen) -> Bool {
-  collide(a.first, b.first, pen)
-    or collide(a.first, b.second, pen)
-    or collide(a.second, b.first, pen)
-    or collide(a.second, b.second, pen)
+// Two crossings on one stroke each need their own zone. A zone is longer than its gap, so that
+// leaves more than a speck of the stroke between them.
+pub fn are_crowded(a: Crossing, b: Crossing) -> Bool {
+  collide(a.first, b.first)
+    or collide(a.first, b.second)
+    or collide(a.second, b.first)
+    or collide(a.second, b.second)
 }
 
-fn collide(a: Pass, b: Pass, pen: Pen) -> Bool {
-  a.letter == b.letter and a.stroke == b.stroke and a.zone.widened(pen.gap()).overlaps(b.zone)
+fn collide(a: Pass, b: Pass) -> Bool {
+  a.letter == b.letter and a.stroke == b.stroke and a.zone.overlaps(b.zone)
 }
 
 // A ribbon, and where it is among the glyphs.
@@ -140,7 +141,7 @@ fn Heading.sine(self, other: Heading) -> F64 { @direction.cross(other.direction)
 // stay close for longer than that are rejected as a near miss.
 fn Strand.pass(self, own: Heading, other: Heading, pen: Pen) -> Pass {
   ink = other.direction.cross(own.half).abs() + other.direction.cross(other.half).abs()
-  reach = (ink + 2.0 * pen.gap()) / own.sine(other)
+  reach = (ink + 2.5 * pen.gap()) / own.sine(other)
   zone = Span { from: own.along - reach, to: own.along + reach }
   is_feature = @ribbon.feature is some(feature) and feature.overlaps(zone)
   Pass { letter: @letter, stroke: @stroke, along: own.along, zone, is_feature }
@@ -152,6 +153,13 @@ fn Strand.makes(self, pass: Pass) -> Bool { pass.letter == @letter and pass.stro
 fn Pair.has_near_miss(self, found: [Crossing], pen: Pen) -> Bool {
   (a, b) = (@first.ribbon, @second.ribbon)
   shared = found.filter(crossing => @first.makes(crossing.first) and @second.makes(crossing.second))
+  for crossing in shared {
+    if not ends_clear(crossing.first.zone, a, b, pen)
+        or not ends_clear(crossing.second.zone, b, a, pen) {
+      return true
+    }
+  }
+
   edges_b = edges_near(b, a, pen)
   for (i, edge_a) in edges_near(a, b, pen) {
     for (j, edge_b) in edges_b {
@@ -168,6 +176,19 @@ fn Pair.has_near_miss(self, found: [Crossing], pen: Pen) -> Bool {
   }
 
   false
+}
+
+// Whether a stroke has got clear of the other by each end of its zone. Comparing edges can't tell,
+// since a long edge may be closest inside the zone and still be too close beyond it.
+fn ends_clear(zone: Span, inked: Ribbon, other: Ribbon, pen: Pen) -> Bool {
+  [inked.rung(zone.from), inked.rung(zone.to)].all(rung => {
+    across = Segment { start: rung.left, end: rung.right }
+    not other.outline.contains(rung.center) and every index in 0..other.outline.corners.size {
+      edge = other.outline.edge(index)
+      not edge.bounds().is_near(across.bounds(), pen.gap())
+        or edge.bridge_to(across).length() >= pen.gap()
+    }
+  })
 }
 
 fn edges_near(inked: Ribbon, other: Ribbon, pen: Pen) -> List<(Size, Segment)> {

@@ -65,6 +65,14 @@ test "a curve that crosses a stroke can't brush it somewhere else" {
   expect find_among([level(0), hook]) fails :near_miss
 }
 
+test "a curve that crosses a stem and then turns to run beside it is rejected" {
+  bend = curve([(0, -100, 90, 1), (0, 0, 90, 1), (-50, 50, 180, 1)], :square, :square)
+  expect find_among([bend, stem((-55, -60), (15, 120), 1, :square, :square)]).size == 1
+
+  // This crosses at 41 degrees, but the two are still too close where a gap would have to end.
+  expect find_among([bend, stem((-34, -60), (36, 120), 1, :square, :square)]) fails :near_miss
+}
+
 test "a pass is on a feature if its gap would reach one" {
   marked = level(0).identifying(0.5, 1.0)
   expect find_among([marked, upright(each(-7.0, 50.0))])[0].first.is_feature

@@ -14,6 +14,7 @@ pub data Spot { letter: Letter, form: Form, center: Point, height: F64, stretch:
 
 pub fn Spot.size(self) -> Point { point(@letter.width * @stretch, 1.0) * @height }
 
+// The pen is enlarged along with the letters.
 pub data Placement { spots: List<Spot>, pen: Pen }
 
 pub data OutsideFrame {}
@@ -66,13 +67,12 @@ fn fitted(placement: Placement, frame: Frame) -> Placement {
 
   middle = frame.middle_of(places)
   reach = places.map(place => frame.reach(place - middle)).max() else panic("letters have strokes")
-  room = 1.0 - frame.reach(point(11.0, 4.0) * placement.pen.size)
-  scale = room / reach
+  scale = 1.0 / (reach + frame.reach(point(11.0, 4.0) * placement.pen.size))
   spots = placement.spots.map(spot => Spot {
     ..spot,
     center: (spot.center - middle) * scale,
     height: spot.height * scale,
   })
 
-  Placement { ..placement, spots }
+  Placement { spots, pen: Pen { size: placement.pen.size * scale } }
 }

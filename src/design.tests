@@ -3,7 +3,7 @@ fn spot(letter: Letter, x: F64, y: F64, height: F64 = 1.0) -> Spot {
 }
 
 fn design_of(spots: [Spot], frame: Frame = :round) -> Design {
-  Design(Placement { spots, pen: Pen { size: 0.5 } }, frame)
+  Design(Placement { spots, pen: Pen { size: spots[0].height / 220.0 } }, frame)
 }
 
 test "two rings link, and fill their frame whatever size they were proposed at" {
@@ -23,7 +23,7 @@ test "letters that don't overlap aren't a monogram" {
 
 test "a placement that hides the tail of a Q is rejected" {
   // This ring crosses the tail as well as the bowl. The tail stays on top, so that's allowed.
-  ringed = design_of([spot(:q, 0.0, 0.0), spot(:o, 0.5, -0.55)])
+  ringed = design_of([spot(:q, 0.0, 0.0), spot(:o, 0.4, -0.7)])
   expect ringed.weave.crossings.any(woven => woven.over().letter == 0 and woven.over().stroke == 1)
 
   // The middle of this Z's diagonal lies across the tail, so one of them would be cut.

@@ -3,7 +3,7 @@
 import random { Rng }
 import ./alphabet { Form, Letter }
 import ./design { Placement, Spot }
-import ./geometry { mix, point }
+import ./geometry { Point, mix, point }
 import ./ribbon { Pen }
 
 pub type Initials = List<Letter> where 2 <= it.size <= 3
@@ -15,6 +15,10 @@ pub type Style =
 
 // Each dial goes from 0 to 1.
 type Dials { spread: F64, rise: F64, height: F64, stretch: F64 }
+
+fn Dials.random(edit rng: Rng) -> Dials {
+  Dials { spread: rng.float(), rise: rng.float(), height: rng.float(), stretch: rng.float() }
+}
 
 pub type Layout {
   pub readonly style: Style,
@@ -35,16 +39,18 @@ pub fn Layout.random(initials: Initials, edit rng: Rng) -> Layout {
   var forms = List<Form>(), dials = List<Dials>()
   for letter in initials {
     forms.push(rng.choice(letter.forms()) else panic("every letter has a form"))
-    dials.push(Dials {
-      spread: rng.float(),
-      rise: rng.float(),
-      height: rng.float(),
-      stretch: rng.float(),
-    })
+    dials.push(Dials.random(edit rng))
   }
 
   // Most overlaps are too tight for a bold pen, and a fine one can be made bolder later.
   Layout { style, initials, forms, dials, boldness: rng.float().powi(2) }
+}
+
+// Sets the last letter's dials afresh. In the free style, that doesn't move the other letters.
+pub fn Layout.with_last_moved(self, edit rng: Rng) -> Layout {
+  var next = self
+  next.dials[@dials.size - 1] = Dials.random(edit rng)
+  next
 }
 
 // Turns some of the dials, by about `amount`.
@@ -71,40 +77,48 @@ fn turned(dial: F64, amount: F64, edit rng: Rng) -> F64 {
 pub fn Layout.placement(self) -> Placement {
   var spots = List<Spot>()
   for index, letter in @initials {
-    (center, height) = match @style {
-      :stepped => @stepped_place(index)
-      :centered => if @initials.size == 2 { @nested_place(index) } else { @flanking_place(index) }
-      :free => @free_place(index)
-    }
-
     stretch = least_stretch * (most_stretch / least_stretch).pow(@dials[index].stretch)
-    spots.push(Spot { letter, form: @forms[index], center, height, stretch })
+    spots.push(Spot {
+      letter,
+      form: @forms[index],
+      center: point(0.0, 0.0),
+      height: @height(index),
+      stretch,
+    })
   }
 
-  (finest, boldest) = if @initials.size == 2 { (0.6, 1.1) } else { (0.45, 0.9) }
-  Placement { spots, pen: Pen { size: mix(finest, boldest, @boldness) } }
+  for index in 1..spots.size {
+    spots[index].center = spots[index - 1].center + @step_to(index, spots)
+  }
+
+  // A letter 120 high suits a pen of size 1, at the boldest.
+  mean_height = spots.sum(spot => spot.height) / F64(spots.size)
+  Placement { spots, pen: Pen { size: mean_height / 120.0 * mix(0.5, 1.0, @boldness) } }
 }
 
-// How far a letter is from the one before it. It's always to the right, so they read in order.
-fn Dials.step(self) -> geometry.Point { point(mix(0.1, 0.8, @spread), mix(-0.55, 0.4, @rise)) }
+fn Layout.height(self, index: Size) -> F64 {
+  dial = match @style {
+    :stepped => 1.0
+    :centered if @initials.size == 3 => if index == 1 { 1.0 } else { @dials[0].height }
+    :centered | :free => @dials[index].height
+  }
 
-fn Layout.stepped_place(self, index: Size) -> (geometry.Point, F64) {
-  (@dials[0].step() * F64(index), 1.0)
+  mix(least_height, 1.0, dial)
 }
 
-fn Layout.nested_place(self, index: Size) -> (geometry.Point, F64) {
-  (point(0.0, 0.0), mix(least_height, 1.0, @dials[index].height))
+// The way from the letter before to this one. It never leads left, so they read in order.
+fn Layout.step_to(self, index: Size, spots: [Spot]) -> Point {
+  match @style {
+    :stepped => @dials[1].step(spots)
+    :centered if spots.size == 2 => point(0.0, 0.0)
+    :centered => @dials[1].step(spots) * point(1.0, if index == 1 { 0.6 } else { -0.6 })
+    :free => @dials[index].step(spots[index - 1..index + 1])
+  }
 }
 
-fn Layout.flanking_place(self, index: Size) -> (geometry.Point, F64) {
-  if index == 1 { return (point(0.0, 0.0), 1.0) }
-
-  step = @dials[0].step()
-  (point(step.x * F64(index - 1), step.y * 0.6), mix(least_height, 1.0, @dials[0].height))
-}
-
-fn Layout.free_place(self, index: Size) -> (geometry.Point, F64) {
-  var center = point(0.0, 0.0)
-  for dials in @dials[..index] { center += dials.step() * 0.8 }
-  (center, mix(least_height, 1.0, @dials[index].height))
+// At the widest spread the letters are side by side, and only their flourishes meet.
+fn Dials.step(self, neighbors: [Spot]) -> Point {
+  size = point(neighbors.sum(spot => spot.size().x), neighbors.sum(spot => spot.height))
+    / F64(neighbors.size)
+  point(mix(0.1, 1.25, @spread), mix(-0.6, 0.5, @rise)) * size
 }

@@ -1,0 +1,101 @@
+// Looks for the best designs: it tries many overlaps at random, and then polishes the promising
+// ones. The random numbers are fixed, so the same request always gives the same designs.
+import parallel
+import random
+import ./design { Design, Placement }
+import ./frame { Frame }
+import ./layout { Initials, Layout }
+import ./merit
+import ./geometry
+
+type Candidate { layout: Layout, design: Design, score: F64 }
+
+// Some initials are much harder to weave than others, so the search goes on in rounds until it has
+// enough to choose from.
+const tries_per_round = 4000
+const most_rounds = 50
+const enough_candidates = 1000
+const tries_for_third_letter = 100
+
+const candidates_to_polish = 60
+const polishing_steps = 250
+
+// Designs that differ by less than this look the same to a customer.
+const noticeable_difference = 20.0
+
+// Returns designs that are all clearly different, with the best first.
+pub fn best_designs(initials: Initials, frame: Frame) -> List<Design> {
+  var found = List<Candidate>()
+  for round in 0..most_rounds {
+    tried = parallel.filled_by(
+      tries_per_round,
+      index => attempt(initials, frame, round * tries_per_round + index),
+    )
+    for outcome in take tried {
+      if take outcome is some(candidate) { found.push(candidate) }
+    }
+
+    if found.size >= enough_candidates { break }
+  }
+
+  // Polishing moves a design a good way, so even close ones may end up different.
+  varied = best_of_each_kind(found, noticeable_difference / 2.0)
+  promising = varied.first_items(candidates_to_polish)
+  improved = parallel.filled_by(promising.size, index => polished(promising[index], index))
+  best_of_each_kind(improved + varied, noticeable_difference).map(candidate => candidate.design)
+}
+
+// Returns the first design that the search comes across. It's a quick way to learn whether
+// `best_designs` would find any.
+pub fn first_design(initials: Initials, frame: Frame) -> Design? {
+  for number in 0..most_rounds * tries_per_round {
+    if attempt(initials, frame, number) is some(candidate) { return candidate.design }
+  }
+
+  none
+}
+
+// The search's nth try, which is none if that placement is rejected.
+fn attempt(initials: Initials, frame: Frame, number: Int) -> Candidate? {
+  var rng = random.stream(1, number)
+  proposal = Layout.random(initials, edit rng)
+  if initials.size == 2 or proposal.style is not :free { return judge(proposal, frame) }
+
+  // Three letters seldom fall into place at once, so the third gets many tries once two have.
+  placement = proposal.placement()
+  _ = Design(Placement { ..placement, spots: placement.spots[..2] }, frame) catch _ { return none }
+  for _ in 0..tries_for_third_letter {
+    if judge(proposal.with_last_moved(edit rng), frame) is some(candidate) { return candidate }
+  }
+
+  none
+}
+
+fn judge(proposal: Layout, frame: Frame) -> Candidate? {
+  woven = Design(proposal.placement(), frame) catch _ { return none }
+  Candidate { layout: proposal, score: merit.score(woven, proposal.style), design: woven }
+}
+
+// Keeps each nudge that helps, and makes them smaller as it goes.
+fn polished(start: Candidate, number: Int) -> Candidate {
+  var best = start, rng = random.stream(2, number)
+  for step in 0..polishing_steps {
+    amount = geometry.mix(0.12, 0.02, F64(step) / F64(polishing_steps))
+    next = judge(best.layout.nudged(amount, edit rng), best.design.frame) else continue
+    if next.score > best.score { best = next }
+  }
+
+  best
+}
+
+fn best_of_each_kind(take candidates: List<Candidate>, least_difference: F64) -> List<Candidate> {
+  candidates.sort_by(candidate => -candidate.score)
+  var kept = List<Candidate>()
+  for candidate in take candidates {
+    if kept.all(other => merit.difference(other.design, candidate.design) >= least_difference) {
+      kept.push(candidate)
+    }
+  }
+
+  kept
+}
