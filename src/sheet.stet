@@ -1,0 +1,108 @@
+// Lays designs out as an SVG proof sheet.
+import markup
+import math { tau }
+import ./design { Design }
+import ./frame { Frame }
+import ./geometry { Point, Polygon, point }
+
+// Each initial has its own ink, which helps the eye to follow it through the weave.
+const inks = ["#1f3354", "#b08a3c", "#8a2f42"]
+const frame_ink = "#1f3354"
+
+const most_columns = 3
+const margin = 30
+const heading_height = 70
+const caption_height = 40
+
+pub fn svg(designs: [Design]) -> Text {
+  require not designs.is_empty()
+
+  frame = designs[0].frame
+  (half_width, half_height) = (half_cell(frame.half_width), half_cell(frame.half_height))
+  (cell_width, cell_height) = (2 * half_width, 2 * half_height + caption_height)
+  columns = min(designs.size, most_columns)
+  width = 2 * margin + columns * cell_width
+  height = 2 * margin + heading_height + designs.size.ceil_div(columns) * cell_height
+
+  var cells = List<Html>()
+  for index, shown in designs {
+    x = margin + index % columns * cell_width + half_width
+    y = margin + heading_height + index / columns * cell_height + half_height
+    cells.push("""
+      <g transform="translate({x} {y})">
+      {monogram(shown, index + 1)}
+      <text y="{half_height + 10}" font-size="13" font-style="italic">No. {index + 1}, with {shown.weave.crossings.size} crossings</text>
+      </g>
+
+      """)
+  }
+
+  title = designs[0].placement.spots.map(spot => spot.letter.capital()).join(" · ")
+  page: Html = """
+    <svg xmlns="http://www.w3.org/2000/svg" width="{width}" height="{height}" viewBox="0 0 {width} {height}" font-family="Georgia, serif" text-anchor="middle" fill="#5c5648">
+    <title>Monograms for {title}</title>
+    <rect width="{width}" height="{height}" fill="#fbf8f1"/>
+    <text x="{width / 2}" y="{margin + 36}" font-size="28" letter-spacing="3">{title}</text>
+    {cells}</svg>
+
+    """
+  page.xml()
+}
+
+// Half of a cell, for this half of a frame's room. It leaves space for the border, and around it.
+fn half_cell(half_room: F64) -> Int {
+  (half_room * outer_rule + 20.0).to_int() else panic("a frame's size is finite")
+}
+
+// A group that can be lifted out of the sheet as it is, with one path for each initial.
+fn monogram(shown: Design, number: Int) -> Html {
+  var letters = List<Html>()
+  for index, spot in shown.placement.spots {
+    letters.push(
+      "<path class=\"initial-{spot.letter.name}\" fill=\"{inks[index]}\" d=\"{outlines(shown.ink(index))}\"/>\n"
+    )
+  }
+
+  "<g id=\"monogram-{number}\">\n{border(shown.frame)}\n{letters}</g>"
+}
+
+fn outlines(pieces: [Polygon]) -> Text {
+  pieces.map(piece => "M{piece.corners.map(coordinates).join(" ")}Z").join("")
+}
+
+// SVG's y points down.
+fn coordinates(place: Point) -> Text { "{place.x.to_fixed(2)},{(-place.y).to_fixed(2)}" }
+
+// The border is two rules with a string of beads between them. These are multiples of the room.
+const inner_rule = 1.05
+const outer_rule = 1.17
+const bead_count = 64
+
+fn border(frame: Frame) -> Html {
+  beads: List<Html> = bead_places(frame).map(place => {
+    "<circle cx=\"{place.x.to_fixed(2)}\" cy=\"{place.y.to_fixed(2)}\" r=\"1.5\"/>"
+  })
+
+  "<g fill=\"{frame_ink}\">{rule(frame, inner_rule, 0.6)}{rule(frame, outer_rule, 1.8)}{beads}</g>"
+}
+
+fn rule(frame: Frame, scale: F64, width: F64) -> Html {
+  (x, y) = ((frame.half_width * scale).to_fixed(2), (frame.half_height * scale).to_fixed(2))
+  match frame {
+    :round | :oval => "<ellipse rx=\"{x}\" ry=\"{y}\" fill=\"none\" stroke=\"{frame_ink}\" stroke-width=\"{width}\"/>"
+    :diamond => "<polygon points=\"{x},0 0,{y} -{x},0 0,-{y}\" fill=\"none\" stroke=\"{frame_ink}\" stroke-width=\"{width}\"/>"
+  }
+}
+
+fn bead_places(frame: Frame) -> List<Point> {
+  List.filled_by(bead_count, index => {
+    turn = tau * F64(index) / F64(bead_count)
+    unit = match frame {
+      :round | :oval => point(turn.cos(), turn.sin())
+      // These are triangle waves, which go along a diamond as cos and sin go around a circle.
+      :diamond => point(turn.cos().asin(), turn.sin().asin()) * (4.0 / tau)
+    }
+
+    unit * frame.half_size() * ((inner_rule + outer_rule) / 2.0 - 0.003)
+  })
+}
