@@ -26,7 +26,7 @@ test "a crossing has its place, its angle and a pass for each stroke" {
   expect found[0].first.letter == 0 and found[0].second.letter == 1
 
   // The bar's zone has room for the stem, which is 11 wide, and a gap on each side.
-  expect found[0].first.zone.contains(Span { from: 114.5, to: 125.5 }.widened(pen.gap()))
+  expect found[0].first.zone.contains(Span { from: 114.5 - pen.gap(), to: 125.5 + pen.gap() })
 }
 
 test "a letter's own strokes don't cross" {

@@ -27,10 +27,15 @@ pub type Design {
   pub readonly weave: Weave,
 }
   // So the weave's rules are about every letter that's drawn.
-  claim @weave.letter_count == @glyphs.size
+  claim @weave.letter_count == @glyphs.size == @placement.spots.size
   claim every woven in @weave.crossings { woven.crossing.angle >= 35.0 }
 
 pub fn Design.new(proposed: Placement, frame: Frame) -> Design {
+  claim if succeeds { result.placement.spots.size == proposed.spots.size }
+  claim if succeeds {
+    every index, spot in proposed.spots { result.placement.spots[index].letter == spot.letter }
+  }
+
   placement = fitted(proposed, frame)
   glyphs = placement.spots.map(spot => Glyph {
     ribbons: strokes_at(spot).map(skeleton => Ribbon(skeleton, placement.pen)),

@@ -21,8 +21,6 @@ pub fn Span.overlaps(self, other: Span) -> Bool { @from <= other.to and other.fr
 
 pub fn Span.contains(self, other: Span) -> Bool { @from <= other.from and other.to <= @to }
 
-pub fn Span.widened(self, margin: F64) -> Span { Span { from: @from - margin, to: @to + margin } }
-
 // An upright rectangle.
 pub data Bounds { low: Point, high: Point }
 
@@ -39,8 +37,6 @@ pub fn Bounds.around(points: [Point]) -> Bounds {
 }
 
 pub fn Bounds.center(self) -> Point { @low.mix(@high, 0.5) }
-
-pub fn Bounds.size(self) -> Point { @high - @low }
 
 // Whether the rectangles come within `margin` of each other along both axes.
 pub fn Bounds.is_near(self, other: Bounds, margin: F64) -> Bool {
