@@ -1,6 +1,5 @@
 // Cuts a gap in the lower stroke at each crossing. The gaps are bare, and not painted over, so a
 // monogram can be printed in one ink, on any paper, or sent to a cutter.
-import arrays
 import ./crossings { Glyph, Pass }
 import ./geometry { Point, Polygon, Span }
 import ./ribbon { Pen, Ribbon }
@@ -11,7 +10,7 @@ import ./weave { Weave }
 const threads = [0.0, 0.25, 0.5, 0.75, 1.0]
 
 // The part that's missing from each thread.
-type Gap = [Span; 5]
+type Gap = List<Span>
 
 // Returns what's left of one letter's ink. The pieces all run counterclockwise, so they can be
 // filled as one shape.
@@ -22,15 +21,15 @@ pub fn pieces(letter: Size, glyphs: [Glyph], woven: Weave, pen: Pen) -> List<Pol
       .filter(one => one.under().letter == letter and one.under().stroke == stroke)
       .sorted_by(one => one.under().along)
 
-    var previous: Gap = [Span { from: 0.0, to: 0.0 }; 5]
+    var previous = List.filled(threads.size, Span { from: 0.0, to: 0.0 })
     for dive in dives {
       upper = glyphs[dive.over().letter].ribbons[dive.over().stroke]
-      gap = arrays.map(threads, across => gap_in_thread(lower, across, dive.under(), upper, pen))
+      gap = threads.map(across => gap_in_thread(lower, across, dive.under(), upper, pen))
       all_pieces.push(piece_between(lower, previous, gap))
       previous = gap
     }
 
-    tip: Gap = [Span { from: lower.length(), to: lower.length() }; 5]
+    tip = List.filled(threads.size, Span { from: lower.length(), to: lower.length() })
     all_pieces.push(piece_between(lower, previous, tip))
   }
 
@@ -70,15 +69,16 @@ fn last_clear(
 }
 
 fn piece_between(inked: Ribbon, before: Gap, after: Gap) -> Polygon {
+  (left, right) = (0, threads.size - 1)
   var corners = List<Point>()
   for index, across in threads { corners.push(inked.rung(before[index].to).at(across)) }
   for rung in inked.rungs {
-    if before[4].to < rung.along < after[4].from { corners.push(rung.right) }
+    if before[right].to < rung.along < after[right].from { corners.push(rung.right) }
   }
 
   for index, across in reverse threads { corners.push(inked.rung(after[index].from).at(across)) }
   for rung in reverse inked.rungs {
-    if before[0].to < rung.along < after[0].from { corners.push(rung.left) }
+    if before[left].to < rung.along < after[left].from { corners.push(rung.left) }
   }
 
   Polygon { corners }
