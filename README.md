@@ -27,8 +27,8 @@ stroke goes under are really cut out, so a design can be lifted from the sheet a
 
 ## What's sure
 
-**Proved:** each crossing that was found is woven, and has exactly one upper stroke, with another
-letter's stroke below it. A design has the letters of the placement that it was made from.
+**Proved:** weaving keeps every crossing that it's given. Each has exactly one upper stroke, with
+another letter's stroke below it. A design has the letters of the placement that it was made from.
 
 **Checked on every design as it's made,** with a proof that no design can skip the check:
 - Every letter passes over another at least once, and under another at least once.

@@ -70,6 +70,14 @@ fn is_in_body(pass: Pass, glyphs: [Glyph]) -> Bool {
 // Two crossings on one stroke each need their own zone. A zone is longer than its gap, so that
 // leaves more than a speck of the stroke between them.
 pub fn are_crowded(a: Crossing, b: Crossing) -> Bool {
+  claim result == any mine in [a.first, a.second] {
+    any theirs in [b.first, b.second] {
+      (mine.letter, mine.stroke) == (theirs.letter, theirs.stroke)
+        and mine.zone.from <= theirs.zone.to
+        and theirs.zone.from <= mine.zone.to
+    }
+  }
+
   collide(a.first, b.first)
     or collide(a.first, b.second)
     or collide(a.second, b.first)
