@@ -1,8 +1,9 @@
+import ./geometry { Bounds, Point }
 import ./ribbon { Pen, Ribbon }
 
-fn inked(letter: Letter, form: Form) -> List<Ribbon> {
+fn inked(letter: Letter, form: Form, pen: Pen = Pen { size: 0.6 }) -> List<Ribbon> {
   letter.strokes(form).map(skeleton => {
-    Ribbon(skeleton.stretched(point(letter.width, 1.0), point(0.0, 0.0)), Pen { size: 0.6 })
+    Ribbon(skeleton.stretched(point(letter.width, 1.0), point(0.0, 0.0)), pen)
   })
 }
 
@@ -38,4 +39,61 @@ test "a Q is an O with a tail, and all of the tail identifies it" {
   strokes = Letter.q.strokes(:roman)
   expect strokes.size == 2 and strokes[..1] == Letter.o.strokes(:roman)
   expect strokes[1].feature == geometry.Span { from: 0.0, to: 1.0 }
+}
+
+// A letter is 12 lines of text high, and a character is half as wide as a line is high.
+const cell = point(100.0 / 24.0, 100.0 / 12.0)
+
+// The character that shows how much ink there is in the cell around `center`.
+fn shade(ribbons: [Ribbon], center: Point) -> Str {
+  near = ribbons.filter(one => one.bounds.is_near(Bounds { low: center, high: center }, cell.y))
+  dots = List.filled_by(24, dot => point(F64(dot % 3 - 1) / 3.0, (F64(dot / 3) - 3.5) / 8.0))
+  match dots.count(dot => near.any(one => one.outline.contains(center + dot * cell))) {
+    0..=1 => " "
+    2..=5 => "."
+    6..=15 => "+"
+    else => "#"
+  }
+}
+
+// Lines of equal length: the letter's name, and then its picture.
+fn picture(letter: Letter, form: Form) -> List<Text> {
+  ribbons = inked(letter, form, Pen { size: 0.85 })
+  bounds = Bounds.around(ribbons.flat_map(one => one.outline.corners))
+  columns = ((bounds.high.x - bounds.low.x) / cell.x).ceil().to_int() else panic("ink is finite")
+  lines = List.filled_by(15, row => {
+    List
+      .filled_by(columns, column => {
+        "{shade(ribbons, point(bounds.low.x, 100.0) + point(F64(column) + 0.5, -F64(row)) * cell)}"
+      })
+      .join("")
+  })
+
+  ["{letter.capital()} {form.name}".pad_end(columns)] + lines
+}
+
+// Every form of every letter, three abreast.
+fn specimen() -> Text {
+  var pictures = List<List<Text>>(), page = ""
+  for form in Form.all {
+    for letter in Letter.all {
+      if letter.forms().has(form) { pictures.push(picture(letter, form)) }
+    }
+  }
+
+  for shelf in pictures.chunks(3) {
+    for row in 0..shelf[0].size {
+      page.add("{shelf.map(lines => lines[row].pad_end(32)).join("  ").trim_end()}\n")
+    }
+  }
+
+  "{page.trim_end()}\n"
+}
+
+// After redrawing a letter on purpose, replace that file by the text of `specimen()`, and read the
+// difference: the letter still has to look like itself.
+const approved_specimen: [u8] = embed "specimen.txt"
+
+test "every letter looks as it does in specimen.txt" {
+  expect specimen() == approved_specimen.utf8_lossy()
 }
