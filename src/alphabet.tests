@@ -97,3 +97,13 @@ const approved_specimen: [u8] = embed "specimen.txt"
 test "every letter looks as it does in specimen.txt" {
   expect specimen() == approved_specimen.utf8_lossy()
 }
+
+test "an O has no crack where its ring closes" {
+  scale = point(Letter.o.width * each(0.62, 1.0, 1.6), 1.0)
+  inked_ring = Ribbon(ring().stretched(scale, point(7.3, -2.1)), Pen { size: 0.8 })
+  across = each(0.1, 0.9)
+  (before, after) = (inked_ring.rung(inked_ring.length() - 0.7), inked_ring.rung(1.0))
+  expect every step in 0..=100 {
+    inked_ring.outline.contains(before.at(across).mix(after.at(across), F64(step) / 100.0))
+  }
+}

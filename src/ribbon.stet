@@ -116,13 +116,19 @@ fn overhang(end: End, aside: F64, pen: Pen) -> Point {
 }
 
 fn curve_rungs(skeleton: Stroke, pen: Pen) -> List<Rung> {
+  (nodes, last) = (skeleton.nodes, skeleton.nodes.size - 1)
+
+  // A ring's two ends look past the seam, so that they get the same rung and leave no crack.
+  is_ring = distance(nodes[0].at, nodes[last].at) < 1e-6
+  (before_start, after_end) = if is_ring { (last - 1, 1) } else { (0, last) }
+
   var rungs = List<Rung>(), along = 0.0
-  for index, node in skeleton.nodes {
-    before = skeleton.nodes[max(index - 1, 0)].at
-    after = skeleton.nodes[min(index + 1, skeleton.nodes.size - 1)].at
+  for index, node in nodes {
+    before = nodes[if index == 0 { before_start } else { index - 1 }].at
+    after = nodes[if index == last { after_end } else { index + 1 }].at
     direction = (node.at - before).normalize_or_zero() + (after - node.at).normalize_or_zero()
     half = direction.normalize_or_zero().perpendicular() * (pen.width(node.weight) / 2.0)
-    along += distance(before, node.at)
+    if index > 0 { along += distance(before, node.at) }
     rungs.push(Rung { along, center: node.at, left: node.at + half, right: node.at - half })
   }
 
