@@ -245,7 +245,7 @@ fn swash_strokes(letter: Letter) -> List<Stroke>? {
         [(14, 48, 170, thin), (-8, 72, 90, 0.6), (28, 100, 0, thin), (104, 100, 0, thin)],
         :drop,
         :right_serif,
-      ).identifying(0.62, 0.76),
+      ).identifying(0.62, 0.82),  // the head, on both sides of the stem
       stem((58, 0), (58, 100), thick, :serif, :joined),
     ]
     :a => [flourish(letter, :foot_left)] + roman_strokes(letter)

@@ -1,5 +1,6 @@
 import ./geometry { Bounds, Point }
 import ./ribbon { Pen, Ribbon }
+import /test/features { features_of }
 
 fn inked(letter: Letter, form: Form, pen: Pen = Pen { size: 0.6 }) -> List<Ribbon> {
   letter.strokes(form).map(skeleton => {
@@ -105,5 +106,27 @@ test "an O has no crack where its ring closes" {
   (before, after) = (inked_ring.rung(inked_ring.length() - 0.7), inked_ring.rung(1.0))
   expect every step in 0..=100 {
     inked_ring.outline.contains(before.at(across).mix(after.at(across), F64(step) / 100.0))
+  }
+}
+
+// A mark is a share of its stroke's length, so it slides along a curve as the letter is stretched.
+test "every feature is drawn, and is marked wherever it could be crossed, at any stretch" {
+  (letter, stretch) = (each(Letter.all), each(0.62, 1.0, 1.6))
+  scale = point(letter.width * stretch, 1.0)
+  for form in letter.forms() {
+    for feature in features_of(letter, form) {
+      var drawn = 0
+      for skeleton in letter.strokes(form) {
+        one = Ribbon(skeleton.stretched(scale, point(0.0, 0.0)), Pen { size: 0.4 })
+        alongs = List
+          .filled_by(401, step => geometry.mix(one.body.from, one.body.to, F64(step) / 400.0))
+          .filter(along => feature.has(one.rung(along).center / scale))
+        unmarked = alongs.filter(along => not (one.feature is some(mark) and mark.has(along)))
+        expect unmarked.map(along => one.rung(along).center / scale) == []
+        drawn += alongs.size
+      }
+
+      expect drawn > 0
+    }
   }
 }
