@@ -1,12 +1,12 @@
 import ./alphabet { Letter }
-import ./inspection { broken_rule }
+import /test/inspection { Print }
 
 test "every pair of initials has a sound design in every frame" {
   set_time_limit(120s)
   (first, frame) = (each(Letter.all), each(Frame.all))
   for second in Letter.all {
     found = first_design([first, second], frame) else panic("nothing for {first}{second}")
-    expect broken_rule(found) is none
+    expect Print.of(found).breaches([first, second], frame) == []
   }
 }
 
@@ -18,7 +18,7 @@ test "three initials have a sound design" (
 ) {
   set_time_limit(120s)
   found = first_design([first, second, third], frame) else panic("nothing was found")
-  expect broken_rule(found) is none
+  expect Print.of(found).breaches([first, second, third], frame) == []
 }
 
 // Polishing presses a design up against the rules, so these are the likeliest to break one.
@@ -29,10 +29,7 @@ test "the best designs are sound, different, and of the initials in order" {
   designs = best_designs(initials, :oval)
   expect designs.size >= 6
   for index, found in designs {
-    spots = found.placement.spots
-    expect broken_rule(found) is none
-    expect spots.map(spot => spot.letter) == initials
-    expect every next in 1..spots.size { spots[next - 1].center.x <= spots[next].center.x }
+    expect Print.of(found).breaches(initials, :oval) == []
     expect designs[..index].all(better => merit.difference(better, found) >= noticeable_difference)
   }
 }
