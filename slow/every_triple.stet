@@ -1,26 +1,26 @@
-// Checks that all 17,576 sets of three initials have a design in every frame. It takes minutes.
+// Checks that all 17,576 sets of three initials have a design in every frame, and inspects the
+// first that's found. It takes minutes.
 import parallel
 import /src/alphabet { Letter }
 import /src/frame { Frame }
 import /src/layout { Initials }
 import /src/search
+import /test/survey { Survey }
 
 fn main() -> u8 {
-  var triples = List<Initials>(), missing = 0
-  for first in Letter.all {
-    for second in Letter.all {
-      for third in Letter.all { triples.push([first, second, third]) }
-    }
-  }
-
+  var survey = Survey.new()
   for frame in Frame.all {
-    for initials in parallel.filter(triples, triple => search.first_design(triple, frame) is none) {
-      Log.line(
-        "there's no {frame.name} design for {initials.map(letter => letter.capital()).join("")}"
-      )
-      missing += 1
+    for first in Letter.all {
+      var triples = List<Initials>()
+      for second in Letter.all {
+        for third in Letter.all { triples.push([first, second, third]) }
+      }
+
+      for index, found in parallel.map(triples, triple => search.first_design(triple, frame)) {
+        survey.inspect(if found is some(made) { [made] } else { [] }, triples[index], frame)
+      }
     }
   }
 
-  if missing == 0 { 0 } else { 1 }
+  survey.report()
 }

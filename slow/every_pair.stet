@@ -1,0 +1,19 @@
+// Inspects all the designs that a user could get for any pair of initials, in every frame. It takes
+// about a quarter of an hour.
+import /src/alphabet { Letter }
+import /src/frame { Frame }
+import /src/search
+import /test/survey { Survey }
+
+fn main() -> u8 {
+  var survey = Survey.new()
+  for frame in Frame.all {
+    for first in Letter.all {
+      for second in Letter.all {
+        survey.inspect(search.best_designs([first, second], frame), [first, second], frame)
+      }
+    }
+  }
+
+  survey.report()
+}
