@@ -1,5 +1,6 @@
 // These tests run the real main on a simulated machine.
 import server/scenarios { CommandResult, read_file, run_command }
+import /test/proofreading { monograms_on }
 
 fn with_tool(scene: fn()) { scenarios.run(main, autostart: false, scene) }
 
@@ -22,6 +23,16 @@ test "it saves as many designs as were asked for, in the frame that was chosen" 
     best = search.best_designs([:h, :t], :diamond)
     expect run_command("ht --frame diamond --count 2 --out ht.svg") == CommandResult {}
     expect read_file("ht.svg") == sheet.svg(best[..2])
+  })
+}
+
+test "the sheet that's printed has the initials in order, inside the frame that was chosen"
+    with scenarios {
+  set_time_limit(120s)
+  with_tool(() => {
+    drawn = monograms_on(run_command("O.C. --frame oval --count 3").stdout)
+    expect drawn.map(one => one.spelling()) == ["oc", "oc", "oc"]
+    expect drawn.all(one => one.rules.map(rule => rule.shape()) == ["wide oval", "wide oval"])
   })
 }
 

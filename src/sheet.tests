@@ -1,26 +1,13 @@
+import ./alphabet { Letter }
 import ./search
-
-// Reads back the shapes of each initial's path, with y pointing up again.
-fn drawn_letters(page: Str) -> List<List<Polygon>> {
-  page.lines().filter(line => line.starts_with("<path class=\"initial-")).map(line => {
-    path = line.split('"').get(5) else panic("a path has a class, a fill and its data")
-    path.trim_suffix("Z")
-      .split('Z')
-      .map(shape => Polygon { corners: shape.trim_prefix("M").words().map(read_point) })
-  })
-}
-
-fn read_point(text: Str) -> Point {
-  numbers = text.split(',').filter_map(number => number.to_float())
-  point(numbers[0], -numbers[1])
-}
+import /test/proofreading { monograms_on, paper_size }
 
 test "the sheet draws each initial's ink exactly as it was cut" {
   made = search.first_design([:j, :q, :a], each(Frame.all)) else panic("they can be woven")
   page = svg([made])
   expect page.contains("<title>Monograms for J · Q · A</title>")
 
-  drawn = drawn_letters(page)
+  drawn = monograms_on(page)[0].initials.map(initial => initial.shapes)
   expect drawn.size == 3
   for letter, shapes in drawn {
     cut = made.ink(letter)
@@ -45,4 +32,52 @@ test "designs go in rows of three, and the sheet grows to hold them" {
 test "the beads lie between the border's two rules" {
   frame = each(Frame.all)
   expect bead_places(frame).all(place => inner_rule + 0.03 < frame.reach(place) < outer_rule - 0.03)
+}
+
+test "the initials are navy, gold and wine red, in that order" {
+  made = search.first_design([:j, :q, :a], :round) else panic("they can be woven")
+  drawn = monograms_on(svg([made]))[0].initials
+  expect drawn.map(initial => initial.name) == ["j", "q", "a"]
+  expect drawn.map(initial => initial.color) == ["#1f3354", "#b08a3c", "#8a2f42"]
+}
+
+test "the border has the frame's shape, and the letters and beads keep to their sides of it" {
+  (frame, shape) =
+    each((Frame.round, "circle"), (Frame.oval, "wide oval"), (Frame.diamond, "diamond"))
+  made = search.first_design([:w, :q], frame) else panic("they can be woven")
+  drawn = monograms_on(svg([made]))[0]
+  expect drawn.rules.map(one => one.shape()) == [shape, shape]
+
+  (inner, outer) = (drawn.rules[0], drawn.rules[1])
+  expect drawn.beads.size > 0
+  expect drawn.beads.all(bead => inner.reach(bead) > 1.02 and outer.reach(bead) < 0.98)
+
+  // The letters fill the border, but stay clear of it.
+  corners = drawn.initials.flat_map(initial => initial.shapes).flat_map(piece => piece.corners)
+  expect corners.map(corner => inner.reach(corner)).max() is some(farthest)
+    and 0.8 < farthest < 0.96
+}
+
+test "the designs are shown in the order given, each with its own number and caption" {
+  designs = [[Letter.c, :d], [Letter.w, :m], [Letter.o, :x], [Letter.l, :l]].map(initials => {
+    search.first_design(initials, :oval) else panic("they can be woven")
+  })
+
+  drawn = monograms_on(svg(designs))
+  expect drawn.map(one => one.id) == ["monogram-1", "monogram-2", "monogram-3", "monogram-4"]
+  expect drawn.map(one => one.spelling()) == ["cd", "wm", "ox", "ll"]
+  for index, made in designs {
+    expect drawn[index].caption == "No. {index + 1}, with {made.weave.crossings.size} crossings"
+  }
+}
+
+test "every border is on the sheet, and none runs into another" {
+  made = search.first_design([:c, :d], each(Frame.all)) else panic("they can be woven")
+  page = svg(List.filled(each(1, 2, 3, 4, 7), made))
+  paper = geometry.Bounds { low: point(0.0, 0.0), high: paper_size(page) }
+  cells = monograms_on(page).map(one => one.bounds())
+  for index, cell in cells {
+    expect geometry.Bounds.around([paper.low, paper.high, cell.low, cell.high]) == paper
+    expect not cells[..index].any(earlier => earlier.is_near(cell, 10.0))
+  }
 }
