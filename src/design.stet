@@ -17,7 +17,14 @@ pub fn Spot.size(self) -> Point { point(@letter.width * @stretch, 1.0) * @height
 // The pen is enlarged along with the letters.
 pub data Placement { spots: List<Spot>, pen: Pen }
 
-pub data OutsideFrame {}
+// Whether it has just these letters, in this order.
+pub spec fn Placement.spells(self, initials: [Letter]) -> Bool {
+  @spots.size == initials.size and every index, spot in @spots { spot.letter == initials[index] }
+}
+
+pub type Fault =
+  | out_of_order  // A letter's middle is to the left of the one before it.
+  | outside_frame
 
 pub type Design {
   pub readonly frame: Frame,
@@ -29,22 +36,40 @@ pub type Design {
   // So the weave's rules are about every letter that's drawn.
   claim @weave.letter_count == @glyphs.size == @placement.spots.size
   claim every woven in @weave.crossings { woven.crossing.angle >= 35.0 }
+  // What's inked is the placement's letters, and they read from left to right.
+  claim every index, spot in @placement.spots {
+    identical(@glyphs[index], glyph_at(spot, @placement.pen))
+  }
+  claim every next in 1..@placement.spots.size {
+    @placement.spots[next - 1].center.x <= @placement.spots[next].center.x
+  }
+  // Every stroke is inside the frame.
+  claim every glyph in @glyphs {
+    every inked in glyph.ribbons {
+      every corner in inked.outline.corners { @frame.reach(corner) <= 1.0 }
+    }
+  }
+
+pub spec fn Design.answers(self, initials: [Letter], frame: Frame) -> Bool {
+  @placement.spells(initials) and @frame == frame
+}
 
 pub fn Design.new(proposed: Placement, frame: Frame) -> Design {
+  claim if succeeds { result.frame == frame }
   claim if succeeds { result.placement.spots.size == proposed.spots.size }
   claim if succeeds {
     every index, spot in proposed.spots { result.placement.spots[index].letter == spot.letter }
   }
 
   placement = fitted(proposed, frame)
-  glyphs = placement.spots.map(spot => Glyph {
-    ribbons: strokes_at(spot).map(skeleton => Ribbon(skeleton, placement.pen)),
-  })
+  spots = placement.spots
+  if not every next in 1..spots.size { spots[next - 1].center.x <= spots[next].center.x } {
+    fail Fault.out_of_order
+  }
 
-  for glyph in glyphs {
-    for inked in glyph.ribbons {
-      if inked.outline.corners.any(corner => frame.reach(corner) > 1.0) { fail OutsideFrame {} }
-    }
+  glyphs = spots.map(spot => glyph_at(spot, placement.pen))
+  if not glyphs.all(glyph => glyph.ribbons.all(inked => fits(inked, frame))) {
+    fail Fault.outside_frame
   }
 
   woven = Weave(crossings.find(glyphs, placement.pen), glyphs.size)
@@ -54,6 +79,14 @@ pub fn Design.new(proposed: Placement, frame: Frame) -> Design {
 // The shapes to fill for one of the letters.
 pub fn Design.ink(self, letter: Size) -> List<Polygon> {
   gaps.pieces(letter, @glyphs, @weave, @placement.pen)
+}
+
+fn glyph_at(spot: Spot, pen: Pen) -> Glyph {
+  Glyph { ribbons: strokes_at(spot).map(skeleton => Ribbon(skeleton, pen)) }
+}
+
+fn fits(inked: Ribbon, frame: Frame) -> Bool {
+  inked.outline.corners.all(corner => frame.reach(corner) <= 1.0)
 }
 
 fn strokes_at(spot: Spot) -> List<Stroke> {

@@ -29,3 +29,7 @@ test "a placement that hides the tail of a Q is rejected" {
   // The middle of this Z's diagonal lies across the tail, so one of them would be cut.
   expect design_of([spot(:q, 0.0, 0.0), spot(:z, 0.4, -0.55)]) fails weave.Fault.hidden_feature
 }
+
+test "a placement whose letters read from right to left is rejected" {
+  expect design_of([spot(:o, 0.5, 0.0), spot(:o, 0.0, 0.0)]) fails Fault.out_of_order
+}

@@ -22,7 +22,7 @@ fn Dials.random(edit rng: Rng) -> Dials {
 
 pub type Layout {
   pub readonly style: Style,
-  initials: Initials,
+  pub readonly initials: Initials,
   forms: List<Form>,
   dials: List<Dials>,
   boldness: F64,
@@ -35,6 +35,8 @@ const most_stretch = 1.6
 const least_height = 0.55
 
 pub fn Layout.random(initials: Initials, edit rng: Rng) -> Layout {
+  claim result.initials == initials
+
   style = Style.all[rng.below(Style.all.size)]
   var forms = List<Form>(), dials = List<Dials>()
   for letter in initials {
@@ -48,6 +50,8 @@ pub fn Layout.random(initials: Initials, edit rng: Rng) -> Layout {
 
 // Sets the last letter's dials afresh. In the free style, that doesn't move the other letters.
 pub fn Layout.with_last_moved(self, edit rng: Rng) -> Layout {
+  claim result.initials == @initials
+
   var next = self
   next.dials[@dials.size - 1] = Dials.random(edit rng)
   next
@@ -55,6 +59,8 @@ pub fn Layout.with_last_moved(self, edit rng: Rng) -> Layout {
 
 // Turns some of the dials, by about `amount`.
 pub fn Layout.nudged(self, amount: F64, edit rng: Rng) -> Layout {
+  claim result.initials == @initials
+
   var next = self
   for edit dials in next.dials {
     dials = Dials {
@@ -75,6 +81,8 @@ fn turned(dial: F64, amount: F64, edit rng: Rng) -> F64 {
 }
 
 pub fn Layout.placement(self) -> Placement {
+  claim result.spells(@initials)
+
   var spots = List<Spot>()
   for index, letter in @initials {
     stretch = least_stretch * (most_stretch / least_stretch).pow(@dials[index].stretch)

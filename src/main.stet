@@ -37,6 +37,16 @@ fn read_initials(text: Str) -> Initials {
 }
 
 fn main() -> u8 {
+  // Every design on the sheet has the initials that were asked for, in order, and is in the frame
+  // that was asked for. There's at least one, and there are no more than were asked for.
+  claim before sheet.svg(shown) {
+    any cli.read<Options>(_, _, _, _, _) returned asked {
+      1 <= shown.size <= asked.count and any read_initials(text) returned letters {
+        text == asked.initials and every one in shown { one.answers(letters, asked.frame) }
+      }
+    }
+  }
+
   options = cli.read<Options>("monogram") catch e { return cli.report(e) }
   initials = read_initials(options.initials) catch e {
     return cli.report(cli.invalid("monogram", e.message))

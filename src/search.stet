@@ -9,6 +9,7 @@ import ./merit
 import ./geometry
 
 type Candidate { layout: Layout, design: Design, score: F64 }
+  claim @design.placement.spells(@layout.initials)
 
 // Some initials are much harder to weave than others, so the search goes on in rounds until it has
 // enough to choose from.
@@ -25,6 +26,18 @@ const noticeable_difference = 20.0
 
 // Returns designs that are all clearly different, with the best first.
 pub fn best_designs(initials: Initials, frame: Frame) -> List<Design> {
+  claim every found in result { found.answers(initials, frame) }
+
+  // Polishing moves a design a good way, so even close ones may end up different.
+  varied = best_of_each_kind(rough_candidates(initials, frame), noticeable_difference / 2.0)
+  promising = varied.first_items(candidates_to_polish)
+  improved = parallel.filled_by(promising.size, index => polished(promising[index], index))
+  best_of_each_kind(improved + varied, noticeable_difference).map(candidate => candidate.design)
+}
+
+fn rough_candidates(initials: Initials, frame: Frame) -> List<Candidate> {
+  claim every one in result { one.design.answers(initials, frame) }
+
   var found = List<Candidate>()
   for round in 0..most_rounds {
     tried = parallel.filled_by(
@@ -38,11 +51,7 @@ pub fn best_designs(initials: Initials, frame: Frame) -> List<Design> {
     if found.size >= enough_candidates { break }
   }
 
-  // Polishing moves a design a good way, so even close ones may end up different.
-  varied = best_of_each_kind(found, noticeable_difference / 2.0)
-  promising = varied.first_items(candidates_to_polish)
-  improved = parallel.filled_by(promising.size, index => polished(promising[index], index))
-  best_of_each_kind(improved + varied, noticeable_difference).map(candidate => candidate.design)
+  found
 }
 
 // Returns the first design that the search comes across. It's a quick way to learn whether
@@ -57,6 +66,8 @@ pub fn first_design(initials: Initials, frame: Frame) -> Design? {
 
 // The search's nth try, which is none if that placement is rejected.
 fn attempt(initials: Initials, frame: Frame, number: Int) -> Candidate? {
+  claim if result is some(found) { found.design.answers(initials, frame) }
+
   var rng = random.stream(1, number)
   proposal = Layout.random(initials, edit rng)
   if initials.size == 2 or proposal.style is not :free { return judge(proposal, frame) }
@@ -72,12 +83,16 @@ fn attempt(initials: Initials, frame: Frame, number: Int) -> Candidate? {
 }
 
 fn judge(proposal: Layout, frame: Frame) -> Candidate? {
+  claim if result is some(found) { found.design.answers(proposal.initials, frame) }
+
   woven = Design(proposal.placement(), frame) catch _ { return none }
   Candidate { layout: proposal, score: merit.score(woven, proposal.style), design: woven }
 }
 
 // Keeps each nudge that helps, and makes them smaller as it goes.
 fn polished(start: Candidate, number: Int) -> Candidate {
+  claim result.design.answers(start.layout.initials, start.design.frame)
+
   var best = start, rng = random.stream(2, number)
   for step in 0..polishing_steps {
     amount = geometry.mix(0.12, 0.02, F64(step) / F64(polishing_steps))
@@ -89,6 +104,10 @@ fn polished(start: Candidate, number: Int) -> Candidate {
 }
 
 fn best_of_each_kind(take candidates: List<Candidate>, least_difference: F64) -> List<Candidate> {
+  claim every one in result {
+    any given in old candidates { identical(one, given) }
+  }
+
   candidates.sort_by(candidate => -candidate.score)
   var kept = List<Candidate>()
   for candidate in take candidates {
