@@ -10,6 +10,7 @@ import ./geometry
 
 type Candidate { layout: Layout, design: Design, score: F64 }
   claim @design.placement.spells(@layout.initials)
+  claim identical(@score, merit.score(@design, @layout.style))
 
 // Some initials are much harder to weave than others, so the search goes on in rounds until it has
 // enough to choose from.
@@ -27,12 +28,36 @@ const noticeable_difference = 20.0
 // Returns designs that are all clearly different, with the best first.
 pub fn best_designs(initials: Initials, frame: Frame) -> List<Design> {
   claim every found in result { found.answers(initials, frame) }
+  claim identical(result, ranked(initials, frame).map(candidate => candidate.design))
+
+  ranked(initials, frame).map(candidate => candidate.design)
+}
+
+fn ranked(initials: Initials, frame: Frame) -> List<Candidate> {
+  claim every one in result { one.design.answers(initials, frame) }
+  claim is_best_first(result)
+  claim are_apart(result, 20.0)
 
   // Polishing moves a design a good way, so even close ones may end up different.
   varied = best_of_each_kind(rough_candidates(initials, frame), noticeable_difference / 2.0)
   promising = varied.first_items(candidates_to_polish)
   improved = parallel.filled_by(promising.size, index => polished(promising[index], index))
-  best_of_each_kind(improved + varied, noticeable_difference).map(candidate => candidate.design)
+  best_of_each_kind(improved + varied, noticeable_difference)
+}
+
+// None has a higher score than one before it.
+spec fn is_best_first(candidates: [Candidate]) -> Bool {
+  every later in 0..candidates.size {
+    every earlier in 0..later { not (candidates[later].score > candidates[earlier].score) }
+  }
+}
+
+spec fn are_apart(candidates: [Candidate], least: F64) -> Bool {
+  every later in 0..candidates.size {
+    every earlier in 0..later {
+      merit.difference(candidates[earlier].design, candidates[later].design) >= least
+    }
+  }
 }
 
 fn rough_candidates(initials: Initials, frame: Frame) -> List<Candidate> {
@@ -108,9 +133,20 @@ fn best_of_each_kind(take candidates: List<Candidate>, least_difference: F64) ->
     any given in old candidates { identical(one, given) }
   }
 
+  claim is_best_first(result) and are_apart(result, least_difference)
+  claim result.is_empty() == (old candidates).is_empty()
+
   candidates.sort_by(candidate => -candidate.score)
+  prove is_best_first(candidates)
+
+  spec sorted = candidates
   var kept = List<Candidate>()
-  for candidate in take candidates {
+  for at, candidate in take candidates {
+    invariant is_best_first(kept)
+    invariant every one in kept {
+      every later in at..sorted.size { not (sorted[later].score > one.score) }
+    }
+
     if kept.all(other => merit.difference(other.design, candidate.design) >= least_difference) {
       kept.push(candidate)
     }

@@ -39,3 +39,10 @@ test "polishing improves a design" {
     List.filled_by(200, number => number).filter_map(number => attempt([:c, :d], :round, number))[0]
   expect polished(start, 0).score > start.score
 }
+
+test "the first design is better than any that wasn't polished, and the rest follow in order" {
+  set_time_limit(120s)
+  best = ranked([:c, :d], :diamond)
+  expect rough_candidates([:c, :d], :diamond).all(rough => best[0].score > rough.score)
+  expect every next in 1..best.size { best[next - 1].score >= best[next].score }
+}
