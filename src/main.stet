@@ -26,7 +26,18 @@ table BadInitials | message: LogLine {
   wrong_count     | "give two or three initials"
 }
 
+// The characters that stand for initials, in lower case.
+spec fn initials_in(text: Str) -> [Char] {
+  text.char_list().filter(one => one is not ' ' | '.' | '&' | '+').map(one => one.lower_ascii())
+}
+
 fn read_initials(text: Str) -> Initials {
+  // No initial is dropped, changed or moved.
+  claim if succeeds {
+    result.size == initials_in(text).size
+      and every index, letter in result { letter.name == "{initials_in(text)[index]}" }
+  }
+
   var letters = List<Letter>()
   for character in text.chars {
     if character is ' ' | '.' | '&' | '+' { continue }
@@ -35,6 +46,8 @@ fn read_initials(text: Str) -> Initials {
 
   Initials.of(letters) else fail BadInitials.wrong_count
 }
+
+fn deliver(page: Str, out: Path?) { io.save_or_print(out, add => add(page)) }
 
 fn main() -> u8 {
   // Every design on the sheet has the initials that were asked for, in order, and is in the frame
@@ -47,6 +60,20 @@ fn main() -> u8 {
     }
   }
 
+  // They're the first of the best designs, so a larger count only adds designs at the end.
+  claim before sheet.svg(shown) {
+    any cli.read<Options>(_, _, _, _, _) returned asked {
+      any search.best_designs(_, _) returned best {
+        identical(shown, best[..min(asked.count, best.size)])
+      }
+    }
+  }
+
+  // That sheet is what's delivered, no other file is touched, and success means that it was.
+  claim before deliver(page, _) { last sheet.svg(_) returned drawn and page == drawn }
+  claim never uses files except [deliver]
+  claim if result == 0 { deliver(_, _) returned _ }
+
   options = cli.read<Options>("monogram") catch e { return cli.report(e) }
   initials = read_initials(options.initials) catch e {
     return cli.report(cli.invalid("monogram", e.message))
@@ -58,7 +85,7 @@ fn main() -> u8 {
   }
 
   page = sheet.svg(designs.first_items(min(options.count, designs.size)))
-  io.save_or_print(options.out?.path(), add => add(page)) catch e {
+  deliver(page, options.out?.path()) catch e {
     return io.report(3, "monogram: couldn't write the sheet: {e}")
   }
 
