@@ -66,17 +66,7 @@ pub fn Weave.new(found: [Crossing], letter_count: Size) -> Weave {
   best = most_even(found, letter_count) else fail Fault.hidden_feature
   woven =
     List.filled_by(found.size, index => Woven { crossing: found[index], upper: best.uppers[index] })
-  if not keeps_rules(woven, letter_count) {
-    panic("the search tries only weaves that keep the rules")
-  }
-
   Weave { letter_count, crossings: woven, unevenness: best.unevenness }
-}
-
-fn keeps_rules(woven: [Woven], letter_count: Size) -> Bool {
-  woven.all(one => not one.under().is_feature) and every letter in 0..letter_count {
-    woven.any(one => one.over().letter == letter) and woven.any(one => one.under().letter == letter)
-  }
 }
 
 // Two crossings that a letter meets one after the other, and its side of each. It costs `cost` if
@@ -109,10 +99,36 @@ fn steps(found: [Crossing]) -> List<Step> {
 // The upper sides of the first few crossings, or of all of them.
 type Choice { uppers: List<Side> = [], unevenness: Int = 0 }
 
+spec fn Choice.spares_features(self, found: [Crossing]) -> Bool {
+  @uppers.size <= found.size and every index, upper in @uppers {
+    not Woven { crossing: found[index], upper }.under().is_feature
+  }
+}
+
+spec fn goes_over(letter: Int, found: [Crossing], uppers: [Side]) -> Bool {
+  uppers.size == found.size and any index, crossing in found {
+    Woven { crossing, upper: uppers[index] }.over().letter == letter
+  }
+}
+
+spec fn goes_under(letter: Int, found: [Crossing], uppers: [Side]) -> Bool {
+  uppers.size == found.size and any index, crossing in found {
+    Woven { crossing, upper: uppers[index] }.under().letter == letter
+  }
+}
+
+spec fn Choice.keeps_rules(self, found: [Crossing], letter_count: Int) -> Bool {
+  @uppers.size == found.size and @spares_features(found) and every letter in 0..letter_count {
+    goes_over(letter, found, @uppers) and goes_under(letter, found, @uppers)
+  }
+}
+
 // A branch and bound search, which settles one crossing at each level.
 type Search { letter_count: Size, steps: List<Step>, best: Choice? = none }
 
 fn most_even(found: [Crossing], letter_count: Size) -> Choice? {
+  claim if result is some(best) { best.keeps_rules(found, letter_count) }
+
   if found.any(crossing => crossing.first.is_feature and crossing.second.is_feature) { return none }
 
   var search = Search { letter_count, steps: steps(found) }
@@ -121,6 +137,11 @@ fn most_even(found: [Crossing], letter_count: Size) -> Choice? {
 }
 
 fn Search.extend(edit self, found: [Crossing], choice: Choice) {
+  proved require choice.spares_features(found)
+  proved require if @best is some(best) { best.keeps_rules(found, @letter_count) }
+  claim @letter_count == old @letter_count
+  claim if @best is some(best) { best.keeps_rules(found, @letter_count) }
+
   if @best is some(best) and best.unevenness <= choice.unevenness { return }
   if not every letter in 0..@letter_count { can_be_woven(letter, found, choice.uppers) } { return }
 
@@ -141,9 +162,20 @@ fn may_be_upper(crossing: Crossing, upper: Side) -> Bool {
 
 // Whether the letter has gone over and under, or still could at the crossings that aren't settled.
 fn can_be_woven(letter: Size, found: [Crossing], uppers: [Side]) -> Bool {
+  spec is_settled = uppers.size == found.size
+  claim if result and is_settled {
+    goes_over(letter, found, uppers) and goes_under(letter, found, uppers)
+  }
+
   var can_go_over = false, can_go_under = false
   for index, crossing in found {
+    invariant if can_go_over and is_settled { goes_over(letter, found, uppers) }
+    invariant if can_go_under and is_settled { goes_under(letter, found, uppers) }
+
     for upper in Side.all {
+      invariant if can_go_over and is_settled { goes_over(letter, found, uppers) }
+      invariant if can_go_under and is_settled { goes_under(letter, found, uppers) }
+
       is_open = if index < uppers.size {
         uppers[index] == upper
       } else {
@@ -161,6 +193,8 @@ fn can_be_woven(letter: Size, found: [Crossing], uppers: [Side]) -> Bool {
 
 // Settles the next crossing, and pays for the steps that it completes.
 fn Choice.then(self, upper: Side, all_steps: [Step]) -> Choice {
+  claim result.uppers == @uppers + [upper]
+
   var next = Choice { uppers: @uppers + [upper], unevenness: @unevenness }
   for step in all_steps {
     if max(step.from, step.to) != @uppers.size { continue }
