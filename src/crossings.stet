@@ -16,9 +16,33 @@ pub data Pass {
   is_feature: Bool,
 }
 
+pub spec fn Pass.is_among(self, glyphs: [Glyph]) -> Bool {
+  @letter < glyphs.size and @stroke < glyphs[@letter].ribbons.size
+}
+
+// Whether its zone takes in any of the part that's marked as its stroke's feature.
+pub spec fn Pass.reaches_feature(self, glyphs: [Glyph]) -> Bool {
+  @is_among(glyphs)
+    and glyphs[@letter].ribbons[@stroke].feature is some(feature)
+    and feature.from <= @zone.to
+    and @zone.from <= feature.to
+}
+
+// Whether its zone keeps off the serifs or joints at its stroke's ends.
+pub spec fn Pass.spares_ends(self, glyphs: [Glyph]) -> Bool {
+  @is_among(glyphs)
+    and glyphs[@letter].ribbons[@stroke].body.from <= @zone.from
+    and @zone.to <= glyphs[@letter].ribbons[@stroke].body.to
+}
+
 // `angle` is in degrees, from 0 to 90.
 pub data Crossing { at: Point, angle: F64, first: Pass, second: Pass }
   where first.letter != second.letter
+
+spec fn Crossing.knows_features(self, glyphs: [Glyph]) -> Bool {
+  @first.is_feature == @first.reaches_feature(glyphs)
+    and @second.is_feature == @second.reaches_feature(glyphs)
+}
 
 pub type Fault =
   | shallow_angle
@@ -41,9 +65,22 @@ pub fn find(glyphs: [Glyph], pen: Pen) -> List<Crossing> {
     }
   }
 
+  claim if succeeds {
+    every crossing in result {
+      crossing.knows_features(glyphs)
+        and crossing.first.spares_ends(glyphs)
+        and crossing.second.spares_ends(glyphs)
+    }
+  }
+
   pairs = stroke_pairs(glyphs, pen)
   var found = List<Crossing>()
-  for pair in pairs { found.append(pair.crossings(pen)) }
+  for pair in pairs {
+    // This isn't needed, but it makes the proof much quicker.
+    invariant every crossing in found { crossing.knows_features(glyphs) }
+
+    found.append(pair.crossings(pen))
+  }
 
   if not found.all(crossing => crossing.angle >= min_angle) { fail Fault.shallow_angle }
   if not found.all(
@@ -91,17 +128,39 @@ fn collide(a: Pass, b: Pass) -> Bool {
 // A ribbon, and where it is among the glyphs.
 type Strand { letter: Size, stroke: Size, ribbon: read Ribbon }
 
+spec fn Strand.is_among(self, glyphs: [Glyph]) -> Bool {
+  @letter < glyphs.size
+    and @stroke < glyphs[@letter].ribbons.size
+    and identical(@ribbon, glyphs[@letter].ribbons[@stroke])
+}
+
 type Pair { first: Strand, second: Strand }
+
+spec fn Pair.is_among(self, glyphs: [Glyph]) -> Bool {
+  @first.is_among(glyphs) and @second.is_among(glyphs)
+}
 
 // Returns the strokes of different letters that are close enough to matter to each other.
 fn stroke_pairs(glyphs: [Glyph], pen: Pen) -> List<Pair> {
+  claim every pair in result { pair.is_among(glyphs) }
+
   var strands = List<Strand>(), pairs = List<Pair>()
   for letter, glyph in glyphs {
-    for stroke, inked in glyph.ribbons { strands.push(Strand { letter, stroke, ribbon: inked }) }
+    invariant every strand in strands { strand.is_among(glyphs) }
+
+    for stroke, inked in glyph.ribbons {
+      invariant every strand in strands { strand.is_among(glyphs) }
+
+      strands.push(Strand { letter, stroke, ribbon: inked })
+    }
   }
 
   for first in strands {
+    invariant every pair in pairs { pair.is_among(glyphs) }
+
     for second in strands {
+      invariant every pair in pairs { pair.is_among(glyphs) }
+
       is_near = first.ribbon.bounds.is_near(second.ribbon.bounds, clearance(pen))
       if first.letter < second.letter and is_near { pairs.push(Pair { first, second }) }
     }
@@ -112,6 +171,10 @@ fn stroke_pairs(glyphs: [Glyph], pen: Pen) -> List<Pair> {
 
 // Returns each place where the two center lines cross.
 fn Pair.crossings(self, pen: Pen) -> List<Crossing> {
+  claim every crossing in result {
+    @first.owns(crossing.first) and @second.owns(crossing.second)
+  }
+
   (a, b) = (@first.ribbon, @second.ribbon)
   var found = List<Crossing>()
   for i in 0..a.rungs.size - 1 {
@@ -153,6 +216,12 @@ fn Strand.pass(self, own: Heading, other: Heading, pen: Pen) -> Pass {
   zone = Span { from: own.along - reach, to: own.along + reach }
   is_feature = @ribbon.feature is some(feature) and feature.overlaps(zone)
   Pass { letter: @letter, stroke: @stroke, along: own.along, zone, is_feature }
+}
+
+// Whether the pass is on this strand, and is right about reaching its feature.
+spec fn Strand.owns(self, pass: Pass) -> Bool {
+  (pass.letter, pass.stroke) == (@letter, @stroke)
+    and pass.is_feature == (@ribbon.feature is some(feature) and feature.overlaps(pass.zone))
 }
 
 fn Strand.makes(self, pass: Pass) -> Bool { pass.letter == @letter and pass.stroke == @stroke }

@@ -36,6 +36,16 @@ pub type Design {
   // So the weave's rules are about every letter that's drawn.
   claim @weave.letter_count == @glyphs.size == @placement.spots.size
   claim every woven in @weave.crossings { woven.crossing.angle >= 35.0 }
+  // A gap is cut inside the lower stroke's zone, which keeps off that stroke's feature and its
+  // ends, and off the zone of every other crossing.
+  claim every woven in @weave.crossings {
+    not woven.under().reaches_feature(@glyphs) and woven.under().spares_ends(@glyphs)
+  }
+  claim every later, woven in @weave.crossings {
+    every earlier in 0..later {
+      not crossings.are_crowded(@weave.crossings[earlier].crossing, woven.crossing)
+    }
+  }
   // What's inked is the placement's letters, and they read from left to right.
   claim every index, spot in @placement.spots {
     identical(@glyphs[index], glyph_at(spot, @placement.pen))
@@ -59,6 +69,14 @@ pub fn Design.new(proposed: Placement, frame: Frame) -> Design {
   claim if succeeds { result.placement.spots.size == proposed.spots.size }
   claim if succeeds {
     every index, spot in proposed.spots { result.placement.spots[index].letter == spot.letter }
+  }
+
+  // Every crossing that's found is woven.
+  claim if succeeds {
+    identical(
+      result.weave.crossings.map(woven => woven.crossing),
+      crossings.find(result.glyphs, result.placement.pen),
+    )
   }
 
   placement = fitted(proposed, frame)
