@@ -30,6 +30,9 @@ pub fn best_designs(initials: Initials, frame: Frame) -> List<Design> {
   claim every found in result { found.answers(initials, frame) }
   claim identical(result, ranked(initials, frame).map(candidate => candidate.design))
 
+  // So a test of `first_design` shows that a user gets a sheet.
+  claim if first_design(initials, frame) is not none { not result.is_empty() }
+
   ranked(initials, frame).map(candidate => candidate.design)
 }
 
@@ -37,6 +40,9 @@ fn ranked(initials: Initials, frame: Frame) -> List<Candidate> {
   claim every one in result { one.design.answers(initials, frame) }
   claim is_best_first(result)
   claim are_apart(result, 20.0)
+  claim if result.is_empty() {
+    rejects_first(most_rounds * tries_per_round, initials, frame)
+  }
 
   // Polishing moves a design a good way, so even close ones may end up different.
   varied = best_of_each_kind(rough_candidates(initials, frame), noticeable_difference / 2.0)
@@ -60,17 +66,45 @@ spec fn are_apart(candidates: [Candidate], least: F64) -> Bool {
   }
 }
 
+// Whether the search's first `count` tries are all rejected.
+spec fn rejects_first(count: Int, initials: Initials, frame: Frame) -> Bool {
+  every number in 0..min(count, most_rounds * tries_per_round) {
+    attempt(initials, frame, number) is none
+  }
+}
+
 fn rough_candidates(initials: Initials, frame: Frame) -> List<Candidate> {
   claim every one in result { one.design.answers(initials, frame) }
+  claim if result.is_empty() {
+    rejects_first(most_rounds * tries_per_round, initials, frame)
+  }
 
   var found = List<Candidate>()
   for round in 0..most_rounds {
+    invariant if found.is_empty() { rejects_first(round * tries_per_round, initials, frame) }
+
     tried = parallel.filled_by(
       tries_per_round,
       index => attempt(initials, frame, round * tries_per_round + index),
     )
-    for outcome in take tried {
+    spec (outcomes, had_none) = (tried, found.is_empty())
+    prove every index, outcome in outcomes {
+      (outcome is none) == (attempt(initials, frame, round * tries_per_round + index) is none)
+    }
+
+    for at, outcome in take tried {
+      invariant if found.is_empty() {
+        had_none and every index in 0..at { outcomes[index] is none }
+      }
+
       if take outcome is some(candidate) { found.push(candidate) }
+    }
+
+    prove every number in round * tries_per_round..(round + 1) * tries_per_round {
+      if found.is_empty() {
+        outcomes[number - round * tries_per_round] is none
+          and attempt(initials, frame, number) is none
+      }
     }
 
     if found.size >= enough_candidates { break }
@@ -82,6 +116,10 @@ fn rough_candidates(initials: Initials, frame: Frame) -> List<Candidate> {
 // Returns the first design that the search comes across. It's a quick way to learn whether
 // `best_designs` would find any.
 pub fn first_design(initials: Initials, frame: Frame) -> Design? {
+  claim if result is not none {
+    not rejects_first(most_rounds * tries_per_round, initials, frame)
+  }
+
   for number in 0..most_rounds * tries_per_round {
     if attempt(initials, frame, number) is some(candidate) { return candidate.design }
   }
