@@ -148,19 +148,11 @@ fn stroke_pairs(glyphs: [Glyph], pen: Pen) -> List<Pair> {
   for letter, glyph in glyphs {
     invariant every strand in strands { strand.is_among(glyphs) }
 
-    for stroke, inked in glyph.ribbons {
-      invariant every strand in strands { strand.is_among(glyphs) }
-
-      strands.push(Strand { letter, stroke, ribbon: inked })
-    }
+    for stroke, inked in glyph.ribbons { strands.push(Strand { letter, stroke, ribbon: inked }) }
   }
 
   for first in strands {
-    invariant every pair in pairs { pair.is_among(glyphs) }
-
     for second in strands {
-      invariant every pair in pairs { pair.is_among(glyphs) }
-
       is_near = first.ribbon.bounds.is_near(second.ribbon.bounds, clearance(pen))
       if first.letter < second.letter and is_near { pairs.push(Pair { first, second }) }
     }

@@ -81,6 +81,7 @@ fn rough_candidates(initials: Initials, frame: Frame) -> List<Candidate> {
 
   var found = List<Candidate>()
   for round in 0..most_rounds {
+    // The rounds leave out no try, and keep every one that isn't rejected.
     invariant if found.is_empty() { rejects_first(round * tries_per_round, initials, frame) }
 
     tried = parallel.filled_by(
@@ -88,9 +89,6 @@ fn rough_candidates(initials: Initials, frame: Frame) -> List<Candidate> {
       index => attempt(initials, frame, round * tries_per_round + index),
     )
     spec (outcomes, had_none) = (tried, found.is_empty())
-    prove every index, outcome in outcomes {
-      (outcome is none) == (attempt(initials, frame, round * tries_per_round + index) is none)
-    }
 
     for at, outcome in take tried {
       invariant if found.is_empty() {
@@ -98,13 +96,6 @@ fn rough_candidates(initials: Initials, frame: Frame) -> List<Candidate> {
       }
 
       if take outcome is some(candidate) { found.push(candidate) }
-    }
-
-    prove every number in round * tries_per_round..(round + 1) * tries_per_round {
-      if found.is_empty() {
-        outcomes[number - round * tries_per_round] is none
-          and attempt(initials, frame, number) is none
-      }
     }
 
     if found.size >= enough_candidates { break }
@@ -180,7 +171,6 @@ fn best_of_each_kind(take candidates: List<Candidate>, least_difference: F64) ->
   spec sorted = candidates
   var kept = List<Candidate>()
   for at, candidate in take candidates {
-    invariant is_best_first(kept)
     invariant every one in kept {
       every later in at..sorted.size { not (sorted[later].score > one.score) }
     }

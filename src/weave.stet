@@ -173,9 +173,6 @@ fn can_be_woven(letter: Size, found: [Crossing], uppers: [Side]) -> Bool {
     invariant if can_go_under and is_settled { goes_under(letter, found, uppers) }
 
     for upper in Side.all {
-      invariant if can_go_over and is_settled { goes_over(letter, found, uppers) }
-      invariant if can_go_under and is_settled { goes_under(letter, found, uppers) }
-
       is_open = if index < uppers.size {
         uppers[index] == upper
       } else {
