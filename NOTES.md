@@ -20,12 +20,14 @@
 ## Other rules
 - A crossing is shallow if it's below 35°. It's crowded if its gap would run into another crossing's,
   or into a serif or a joint.
-- Each letter's identifying features are marked in src/alphabet.stet. An O has none.
+- Each letter's identifying features are named in test/features.stet, and marked on its strokes in
+  src/alphabet.stet. An O has none.
 - Strokes go over and under by turns, as far as the rules above allow.
 - "In order" goes by the middles of the letters. Two letters may share a middle, one inside the other.
 - A letter is stretched to between 0.62 and 1.6 times its natural width, and is at least 0.55 times
   as tall as the tallest. Some letters may appear with a swash, which gives them more to cross with.
 - Initials may be in either case. Spaces, full stops, & and + among them are ignored.
 - The oval is wider than it's tall. The initials are navy, gold and wine red, in that order.
+- The best design comes first.
 - The same request always gives the same sheet, and a larger count only adds designs at the end.
 - Designs that look alike are shown once, so a sheet may have fewer than the count asks for.

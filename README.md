@@ -27,18 +27,43 @@ stroke goes under are really cut out, so a design can be lifted from the sheet a
 
 ## What's sure
 
-**Proved:** weaving keeps every crossing that it's given. Each has exactly one upper stroke, with
-another letter's stroke below it. A design has the letters of the placement that it was made from.
+**Proved,** for every request:
+- Every design that's passed to the sheet has the initials that were typed, in their order, and was
+  fitted to the frame that was asked for. That each initial is then drawn as itself is only tested.
+- Those designs are the first few of the search's ranking, as many as were asked for if there are
+  that many. None scores higher than one before it, and every two differ by the set amount. How
+  they're scored and compared is only tested.
+- A request succeeds only if that sheet was handed over to be saved or printed.
+- Each crossing that was found is woven, and has exactly one upper stroke, with another letter's
+  stroke below it. Among those crossings, every letter passes over at least once and under at least once.
+- No stroke goes under where the zone kept for its gap reaches a marked feature.
 
 **Checked on every design as it's made,** with a proof that no design can skip the check:
-- Every letter passes over another at least once, and under another at least once.
-- No stroke goes under at a crossing that's marked as being on one of its identifying features.
-- No crossing's measured angle is below 35°, and no two crossings' measured zones overlap on a stroke.
+- The letters' middles go from left to right, and their uncut outlines are inside the frame.
+- No crossing's measured angle is below 35°. No two crossings' zones overlap on a stroke, and no lower
+  stroke's zone reaches the serif or joint at its end.
 
-**Only tested:** all of the geometry. That's finding and measuring the crossings, marking the ones on
-features, keeping letters apart and inside the frame, cutting the gaps and writing the SVG. The tests
-inspect the finished ink of a design for all 676 pairs in each frame, and for a sample of triples.
-They also test that letters stay in order, and compare the weave with one found by trying them all.
-slow/every_triple.stet shows that all 17,576 triples have a design in each frame.
+The proofs are about runs that don't panic. They stop at the geometry and at the SVG, and they'd hold
+if every placement were rejected.
 
-Which designs are best is a matter of taste, and was only judged by eye.
+**Only tested:**
+- **The letters.** Each is compared with its picture in src/specimen.txt. Its marked features are
+  compared with test/features.stet, which says separately where they are.
+- **The geometry:** finding and measuring crossings and their zones, keeping letters apart, and cutting
+  the gaps. test/inspection.stet judges the finished ink by NOTES.md's numbered rules, and finds and
+  measures the crossings for itself. It does share the program's letters, ribbons, frames and segments.
+- **That there's a design.** It's proved that a request gets a sheet if `first_design` finds one, and
+  that it does is tested, as in the table below.
+- **The SVG.** It's read back for its shapes, colors, border, captions and spacing.
+- **The weave's evenness,** against the best of all possible weaves, and **the score,** on a few plain
+  preferences. Which designs are best is a matter of taste, and was otherwise judged by eye.
+
+| What's inspected, in each frame | By the tests | By slow/ |
+|-|-|-|
+| The first design found for a pair | all 676 | |
+| The first design found for a triple | a sample | all 17,576 |
+| Every design that a user could get for a pair | 13, which have every letter | all 676 |
+| Every design that a user could get for a triple | one | |
+
+`stet prove` checks the proofs, and `stet test --scripts` runs the tests. After changing a letter or
+the geometry, also build and run each program in slow/, as in `stet build slow/every_pair.stet`.
