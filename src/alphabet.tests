@@ -2,9 +2,10 @@ import ./geometry { Bounds, Point }
 import ./ribbon { Pen, Ribbon }
 import /test/features { features_of }
 
-fn inked(letter: Letter, form: Form, pen: Pen = Pen { size: 0.6 }) -> List<Ribbon> {
+// The letter is 100 high.
+fn inked(letter: Letter, form: Form, pen: Pen, stretch: F64 = 1.0) -> List<Ribbon> {
   letter.strokes(form).map(skeleton => {
-    Ribbon(skeleton.stretched(point(letter.width, 1.0), point(0.0, 0.0)), pen)
+    Ribbon(skeleton.stretched(point(letter.width * stretch, 1.0), point(0.0, 0.0)), pen)
   })
 }
 
@@ -14,18 +15,28 @@ fn touches(a: Ribbon, b: Ribbon) -> Bool {
   }
 }
 
+fn is_in_one_piece(take loose: List<Ribbon>) -> Bool {
+  var joined: List<Ribbon> = [loose.remove(0)]
+  while loose.find_where(a => joined.any(b => touches(a, b) or touches(b, a))) is some(next) {
+    joined.push(loose.remove(next))
+  }
+
+  loose.is_empty()
+}
+
 expect Letter.all.map(letter => letter.capital()).join("") == "ABCDEFGHIJKLMNOPQRSTUVWXYZ"
 
 test "every letter is in one piece" {
   letter = each(Letter.all)
   for form in letter.forms() {
-    var apart = inked(letter, form)
-    var joined: List<Ribbon> = [apart.remove(0)]
-    while apart.find_where(a => joined.any(b => touches(a, b) or touches(b, a))) is some(next) {
-      joined.push(apart.remove(next))
-    }
+    expect is_in_one_piece(inked(letter, form, Pen { size: 0.6 }))
+  }
+}
 
-    expect apart.is_empty()
+test "a wide M, X, Y or Z holds together under a fine pen" {
+  letter = each(Letter.m, Letter.x, Letter.y, Letter.z)
+  for form in letter.forms() {
+    expect is_in_one_piece(inked(letter, form, Pen { size: 0.31 }, stretch: 1.5))
   }
 }
 
