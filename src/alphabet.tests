@@ -1,4 +1,6 @@
+import random
 import ./geometry { Bounds, Point }
+import ./layout { Initials, Layout }
 import ./ribbon { Pen, Ribbon }
 import /test/features { features_of }
 
@@ -9,9 +11,12 @@ fn inked(letter: Letter, form: Form, pen: Pen, stretch: F64 = 1.0) -> List<Ribbo
   })
 }
 
+// Whether a's center line runs into b's ink.
 fn touches(a: Ribbon, b: Ribbon) -> Bool {
-  any step in 0..=200 {
-    b.outline.contains(a.rung(a.length() * F64(step) / 200.0).center)
+  any link in 0..a.rungs.size - 1 {
+    any edge in 0..b.outline.corners.size {
+      a.link(link).crossing(b.outline.edge(edge)) is not none
+    }
   }
 }
 
@@ -26,10 +31,31 @@ fn is_in_one_piece(take loose: List<Ribbon>) -> Bool {
 
 expect Letter.all.map(letter => letter.capital()).join("") == "ABCDEFGHIJKLMNOPQRSTUVWXYZ"
 
-test "every letter is in one piece" {
-  letter = each(Letter.all)
+// A letter's skeleton is stretched and its pen isn't, so joints have to be tried with all of these.
+const stretches = [0.61, 0.8, 1.0, 1.3, 1.61]
+const pen_sizes = [0.29, 0.4, 0.6, 0.9, 1.29]
+
+test "no layout goes beyond the stretches and pens that are tried here" (
+  initials: Initials,
+  seed: u32,
+) {
+  var rng = random.new(seed)
+  var proposal = Layout.random(initials, edit rng)
+  for _ in 0..20 {
+    // So large a nudge leaves most dials at one end or the other.
+    proposal = proposal.nudged(5.0, edit rng)
+    placement = proposal.placement()
+    for spot in placement.spots {
+      expect stretches[0] <= spot.stretch <= stretches[4]
+      expect pen_sizes[0] <= placement.pen.size * 100.0 / spot.height <= pen_sizes[4]
+    }
+  }
+}
+
+test "every letter is in one piece, at any stretch and with any pen" {
+  (letter, stretch, size) = (each(Letter.all), each(stretches), each(pen_sizes))
   for form in letter.forms() {
-    expect is_in_one_piece(inked(letter, form, Pen { size: 0.6 }))
+    expect is_in_one_piece(inked(letter, form, Pen { size }, stretch))
   }
 }
 
