@@ -1,5 +1,6 @@
 // The built-in stroke alphabet. Each letter is designed in a square from 0 to 100, and lists its
-// strokes in the order in which they'd be written.
+// strokes in the order in which they'd be written. Strokes that join have to meet on their center
+// lines, since any distance between those grows as the letter is stretched, and the ink doesn't.
 import ./geometry { point }
 import ./stroke { Stroke, bar, curve, stem }
 
@@ -138,7 +139,7 @@ fn roman_strokes(letter: Letter) -> List<Stroke> {
     :m => [
       stem((0, 0), (0, 100), thin, :serif, :left_serif),
       stem((50, 10), (0, 100), thick, :apex, :apex).identifying(0.0, 0.2),  // the middle point
-      stem((50, 10), (98, 100), thin, :square, :square).identifying(0.0, 0.2),
+      stem((50, 10), (100, 100), thin, :square, :square).identifying(0.0, 0.2),
       stem((100, 0), (100, 100), thick, :serif, :right_serif),
     ]
     :n => [
@@ -212,14 +213,14 @@ fn roman_strokes(letter: Letter) -> List<Stroke> {
       stem((0, 0), (96, 100), thin, :serif, :serif).identifying(0.38, 0.62),
     ]
     :y => [
-      stem((50.5, 46), (0, 100), 0.8, :joined, :serif).identifying(0.0, 0.3),  // the fork
-      stem((52.5, 45), (100, 100), thin, :joined, :serif).identifying(0.0, 0.3),
+      stem((50, 46), (0, 100), 0.8, :branch, :serif).identifying(0.0, 0.3),  // the fork
+      stem((50, 46), (100, 100), thin, :branch, :serif).identifying(0.0, 0.3),
       stem((50, 0), (50, 46.5), thick, :serif, :joined),
     ]
     :z => [
-      bar(2, 94, 100, :right_serif, :joined),
-      stem((0, 0), (100, 100), thick, :apex, :apex).identifying(0.4, 0.6),
-      bar(6, 100, 0, :joined, :left_serif),
+      bar(2, 95, 100, :right_serif, :joined),
+      stem((5, 0), (95, 100), thick, :square, :square).identifying(0.4, 0.6),
+      bar(5, 100, 0, :joined, :left_serif),
     ]
   }
 }
@@ -249,7 +250,8 @@ fn swash_strokes(letter: Letter) -> List<Stroke>? {
       stem((58, 0), (58, 100), thick, :serif, :joined),
     ]
     :a => [flourish(letter, :foot_left)] + roman_strokes(letter)
-    :f | :h | :k | :m | :r | :u | :x => [flourish(letter, :head_left)] + roman_strokes(letter)
+    :f | :h | :k | :m | :r | :u => [flourish(letter, :head_left)] + roman_strokes(letter)
+    :x => [flourish(letter, :head_left, inset: 4.0)] + roman_strokes(letter)
     :n | :v | :w | :y =>
       [flourish(letter, :head_left)] + roman_strokes(letter) + [flourish(letter, :head_right)]
     else => none
@@ -264,7 +266,7 @@ table Corner | x: F64 | y: F64 | sideways: F64 | vertically: F64 {
 }
 
 // A hairline that leaves a corner sideways, and curls back toward the letter's middle height.
-fn flourish(letter: Letter, corner: Corner) -> Stroke {
+fn flourish(letter: Letter, corner: Corner, inset: F64 = 0.0) -> Stroke {
   curl = curve(
     [(0, 0, 0, thin), (16, 0, 0, thin), (44, 22, 90, 0.3), (30, 40, 170, thin)],
     :joined,
@@ -272,7 +274,7 @@ fn flourish(letter: Letter, corner: Corner) -> Stroke {
   )
   curl.stretched(
     point(corner.sideways / letter.width, corner.vertically),
-    point(corner.x, corner.y),
+    point(corner.x - corner.sideways * inset, corner.y),
   )
 }
 

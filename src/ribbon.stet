@@ -97,22 +97,35 @@ fn rung_at(rungs: [Rung], along: F64) -> Rung {
 fn stem_rungs(skeleton: Stroke, pen: Pen) -> List<Rung> {
   (foot, head) = (skeleton.nodes[0], skeleton.nodes[1])
   lean = (head.at.x - foot.at.x) / (head.at.y - foot.at.y)
-  half = point(pen.width(foot.weight) * (1.0 + lean * lean).sqrt() / 2.0, 0.0)
+  half = pen.width(foot.weight) * (1.0 + lean * lean).sqrt() / 2.0
 
-  // At an apex the stem steps aside, so that the thin stroke's outer edge runs into its corner.
-  aside = (half.x - pen.hairline() * 0.55) * if lean < 0.0 { -1.0 } else { 1.0 }
-  bottom = foot.at + overhang(skeleton.start, aside, pen)
-  top = head.at - overhang(skeleton.end, aside, pen)
-  [
-    Rung { along: 0.0, center: bottom, left: bottom - half, right: bottom + half },
-    Rung { along: distance(bottom, top), center: top, left: top - half, right: top + half },
-  ]
+  (to_bottom, bottom_half) = stem_foot(skeleton.start, half, lean, pen)
+  (from_top, top_half) = stem_foot(skeleton.end, half, lean, pen)
+  (bottom, top) = (foot.at + to_bottom, head.at - from_top)
+  [level_rung(0.0, bottom, bottom_half), level_rung(distance(bottom, top), top, top_half)]
 }
 
-// How far a stem's foot is from its node. It reaches down as far as a bar at that height does.
-fn overhang(end: End, aside: F64, pen: Pen) -> Point {
-  if end is :joined { return point(0.0, 0.0) }
-  point(if end is :apex { aside } else { 0.0 }, -pen.hairline() / 2.0)
+// How far a stem's foot is from its node, and its half width. A head is a foot turned round.
+fn stem_foot(end: End, half: F64, lean: F64, pen: Pen) -> (Point, F64) {
+  side = if lean < 0.0 { -1.0 } else { 1.0 }
+
+  // It reaches down as far as a bar at that height does.
+  overhang = -pen.hairline() / 2.0
+  match end {
+    :joined => (point(0.0, 0.0), half)
+    // It steps aside, so that the thin stroke's outer edge runs into its corner.
+    :apex => (point((half - pen.hairline() * 0.55) * side, overhang), half)
+    // It starts at the upright's edge, and narrows if it would stick out of the other side.
+    :branch => {
+      room = pen.width(1.0) / 2.0
+      (point(max(room - half, 0.0) * side, 0.0), min(half, room))
+    }
+    else => (point(0.0, overhang), half)
+  }
+}
+
+fn level_rung(along: F64, center: Point, half: F64) -> Rung {
+  Rung { along, center, left: center - point(half, 0.0), right: center + point(half, 0.0) }
 }
 
 fn curve_rungs(skeleton: Stroke, pen: Pen) -> List<Rung> {
@@ -140,7 +153,7 @@ type Finish { end: End, length: F64, swell: F64 }
 
 fn Finish.new(end: End, kind: stroke.Kind, pen: Pen) -> Finish {
   (length, swell) = match end {
-    :joined | :square | :apex => (4.0, 0.0)
+    :joined | :square | :apex | :branch => (4.0, 0.0)
     :drop => (14.0, 4.2)
     :serif | :left_serif | :right_serif => if kind is :stem { (8.0, 6.0) } else { (11.0, 9.0) }
   }

@@ -63,17 +63,17 @@ J roman                           K roman                           L roman
 
 
 M roman                           N roman                           O roman
-.+++.                    +++.     .++++              .++                   .+++++++++
- ####.                  +###       #+##+              #                 ++#+.       ++#+
- # ###.                +++##       # .###.            #               +##.             +#+
+.+++.                    .++.     .++++              .++                   .+++++++++
+ ####.                  .###       #+##+              #                 ++#+.       ++#+
+ # ###.                .++##       # .###.            #               +##.             +#+
  #  ###               ++ +##       #   +##+           #              +#+                +##
- #   ###             +.  +##       #    .###.         #             +##                  +##
- #    ###           +.   +##       #      +##+        #             ##+                  .##.
- #    .###        .+.    +##       #       +##+       #             ##+                   ##+
- #     .###      .+.     +##       #        .###.     #             ##+                   ##.
- #      .###    .+       +##       #          +##+    #             +##                  +#+
+ #   ###             ++  +##       #    .###.         #             +##                  +##
+ #    ###           ++   +##       #      +##+        #             ##+                  .##.
+ #    .###         ++    +##       #       +##+       #             ##+                   ##+
+ #     .###       +.     +##       #        .###.     #             ##+                   ##.
+ #      .###    .+.      +##       #          +##+    #             +##                  +#+
  #       .##+  .+        +##       #           +##+.  #              +#+                +#+
- #        .##+++         +##       #            .###+ #               +##.            .+#+
+ #        .##+.+         +##       #            .###+ #               +##.            .+#+
  #         .+++          +##       #              +##+#                 ++#+.       ++#+
 .+.                     .+++.     .+.              .+++                    .+++++++++.
 
@@ -128,18 +128,18 @@ V roman                           W roman                               X roman
 
 Y roman                           Z roman                           A swash
 .++++                .++.         .+++++++++++++++++.                                    .+++
-  .##+              .+.           ..           .###.                                    .#.##+
-    +##+           ++                         .###                                      +. .##+
+  .##+              .+.           ..            +##+                                    .#.##+
+    +##.           ++                         .###.                                     +. .##+
      .##+        .+.                         +##+                                      +.   .##+
        +##+     ++                          +##+                                      +.     +##.
-         +##. .+.                         .###.                                      +.       +##.
-          +##++                          +##+                                       +.         +##.
+         +#+  .+.                          +##.                                      +.       +##.
+          +##++                          .##+                                       +.         +##.
            +##                          +##+                          ++           ++           ###
            +##                         +##.                         +#+.          +++++++++++++++##+
            +##                       .###.                          #.           ++              .##+
            +##                      +##+                            #+          ++                .##+
-           +##                     +##+            +                 ++.       .+                  +##.
-          .+++.                   ++++++++++++++++++                   +++++++++.                  .+++.
+           +##                     +##+            ..                ++.       .+                  +##.
+          .+++.                   ++++++++++++++++++.                  +++++++++.                  .+++.
 
 
 F swash                           H swash                            J swash
@@ -161,15 +161,15 @@ F swash                           H swash                            J swash
 K swash                            L swash                           M swash
    ++++++++++             ++.        .+++++++.                          +++++++++++                     +++.
  ++.      ##+          .++          ++     ##+                        ++.      ++##+                   +##+
-#+        ##+        +++           ++      ##+                       #+        ++.##+                .+.##+
-#.        ##+     .++.             #+      ##+                       #.        ++ .##+              .+  ##+
-+#+.      ##+   +++                .       ##+                       +#+.      ++  +##+            .+   ##+
-  ++      ##+ ++.                          ##+                         ++      ++   +##+          ++    ##+
-          ####+                            ##+                                 ++    +##+        ++     ##+
+#+        ##+        +++           ++      ##+                       #+        ++.##+                 ++##+
+#.        ##+     .++.             #+      ##+                       #.        ++ .##+               +. ##+
++#+.      ##+   +++                .       ##+                       +#+.      ++  +##+             +.  ##+
+  ++      ##+ ++.                          ##+                         ++      ++   +##+          .+.   ##+
+          ####+                            ##+                                 ++    +##+        .+     ##+
           ##++##++                         ##+                                 ++     +##+      ++      ##+
           ##+  +###++                      ##+                                 ++      +##+    ++       ##+
           ##+    .+###+.                   ##+             #+                  ++       +##.  ++        ##+
-          ##+       .+###+.                ##+             +                   ++        +##.+.         ##+
+          ##+       .+###+.                ##+             +                   ++        +##.++         ##+
           ##+          ++###+              ##+           ++.                   ++         +++.          ##+
          ++++             +++++.          .++++++++++++++.                     ++.                     .+++.
 
@@ -206,17 +206,17 @@ U swash                            V swash                                      
                .+++++++++.                            .+++                                        .+++            +++.
 
 
-X swash                             Y swash
-   +++++++++++.             .+.        ++++++++++.                +++++++++.
- ++.       .+##+           ++        ++.       +##+              ++        +++
-#+           +##+        .++        #+          .+##.          .+.           +#
-#.             +##+     ++          #.            +##+        ++             +#
-+#+.            +##+. .+.           +#+.            +##.     ++            .+#.
-  ++              +##++               ++             .##+  ++              ++
-                   +###.                               +##++
-                  ++ +##+                               ###
-                .+.   .###.                             ###
-               ++       +##+                            ###
-             .+.         .###.                          ###
-            ++             +##+                         ###
-          .++               ++++.                      .+++.
+X swash                            Y swash
+   +++++++++++              ++.       ++++++++++.                +++++++++.
+ ++.       +##+           .+.       ++.       +##+              ++        +++
+#+          .###.        ++        #+          .+#+           .+.           +#
+#.            +##+     .+.         #.            +##+        ++             +#
++#+.           .###.  ++           +#+.            +##.     ++            .+#.
+  ++             +##++.              ++             .##+  ++              ++
+                  .###.                               +##++
+                 ++ +##+                               ###
+               .++   .###.                             ###
+              ++       +##+                            ###
+            .+.         .+##+                          ###
+           ++             +##+                         ###
+         .++               .+++.                      .+++.

@@ -7,6 +7,7 @@ pub table End | flares_left: Bool | flares_right: Bool {
   joined      | false             | false  // It runs into another stroke of its letter.
   square      | false             | false
   apex        | false             | false  // It meets a thin stroke at a sharp corner, as in V.
+  branch      | false             | false  // It's a stem that leaves a thick upright, as in Y.
   drop        | false             | false  // It swells into a teardrop.
   serif       | true              | true
   left_serif  | true              | false
