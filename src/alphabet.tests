@@ -66,6 +66,12 @@ test "a wide M, X, Y or Z holds together under a fine pen" {
   }
 }
 
+test "the leg of a wide, bold K doesn't come out through its stem" {
+  [upright, _, leg] =
+    inked(:k, :roman, Pen { size: 1.1 }, stretch: 1.55) else panic("a K has three strokes")
+  expect leg.bounds.low.x > upright.rung(50.0).left.x - 1e-9
+}
+
 test "every letter but O has an identifying feature" {
   letter = each(Letter.all)
   for form in letter.forms() {
