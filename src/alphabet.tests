@@ -66,6 +66,30 @@ test "a wide M, X, Y or Z holds together under a fine pen" {
   }
 }
 
+// Whether the end that's `along` one stroke is covered by the others, to a thousandth of the
+// height.
+fn is_buried(ribbons: [Ribbon], index: Size, along: F64) -> Bool {
+  others = ribbons[..index] + ribbons[index + 1..]
+  every step in 0..=10 {
+    place = ribbons[index].rung(along).at(F64(step) / 10.0)
+    others.any(other => other.outline.distance_to(place) < 0.1)
+  }
+}
+
+test "no corner of a joint sticks out, at any stretch and with any pen" {
+  (letter, stretch, size) = (each(Letter.all), each(stretches), each(pen_sizes))
+  for form in letter.forms() {
+    ribbons = inked(letter, form, Pen { size }, stretch)
+    for index, skeleton in letter.strokes(form) {
+      if skeleton == ring() { continue }  // It joins itself, and has its own test.
+      if skeleton.start is :joined | :branch { expect is_buried(ribbons, index, 0.0) }
+      if skeleton.end is :joined | :branch {
+        expect is_buried(ribbons, index, ribbons[index].length())
+      }
+    }
+  }
+}
+
 test "the leg of a wide, bold K doesn't come out through its stem" {
   [upright, _, leg] =
     inked(:k, :roman, Pen { size: 1.1 }, stretch: 1.55) else panic("a K has three strokes")
