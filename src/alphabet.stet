@@ -59,7 +59,7 @@ fn roman_strokes(letter: Letter) -> List<Stroke> {
     :a => [
       stem((0, 0), (50, 100), thin, :serif, :square),
       stem((100, 0), (50, 100), thick, :serif, :apex),
-      bar(17, 82, 34, :joined, :joined).identifying(),
+      bar(17, 83, 34, :joined, :joined).identifying(),
     ]
     :b => [
       stem((0, 0), (0, 100), thick, :left_serif, :left_serif),
@@ -129,8 +129,8 @@ fn roman_strokes(letter: Letter) -> List<Stroke> {
     :j => [bar(26, 108, 100, :square, :square), hook()]
     :k => [
       stem((0, 0), (0, 100), thick, :serif, :serif),
-      stem((0, 44), (90, 100), thin, :joined, :serif).identifying(0.0, 0.25),  // the knee
-      stem((100, 0), (4, 51), thick, :serif, :joined).identifying(0.75, 1.0),
+      stem((0, 50), (90, 100), thin, :branch, :serif).identifying(0.0, 0.25),  // the knee
+      stem((100, 0), (0, 50), thick, :serif, :branch).identifying(0.75, 1.0),
     ]
     :l => [
       stem((0, 0), (0, 100), thick, :left_serif, :serif),
@@ -187,11 +187,11 @@ fn roman_strokes(letter: Letter) -> List<Stroke> {
     :u => [
       curve(
         [
-          (0, 101, 270, thick),
+          (0, 100, 270, thick),
           (0, 38, 270, thick),
           (52, -1, 0, 0.1),
           (100, 38, 90, thin),
-          (100, 101, 90, thin),
+          (100, 100, 90, thin),
         ],
         :serif,
         :serif,
@@ -252,8 +252,12 @@ fn swash_strokes(letter: Letter) -> List<Stroke>? {
     :a => [flourish(letter, :foot_left)] + roman_strokes(letter)
     :f | :h | :k | :m | :r | :u => [flourish(letter, :head_left)] + roman_strokes(letter)
     :x => [flourish(letter, :head_left, inset: 4.0)] + roman_strokes(letter)
-    :n | :v | :w | :y =>
+    :n | :v | :w =>
       [flourish(letter, :head_left)] + roman_strokes(letter) + [flourish(letter, :head_right)]
+    // Its thin arm leans so far that a flourish from the very corner would leave a nick below.
+    :y => [flourish(letter, :head_left)]
+      + roman_strokes(letter)
+      + [flourish(letter, :head_right, inset: 1.0)]
     else => none
   }
 }

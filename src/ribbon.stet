@@ -129,7 +129,15 @@ fn level_rung(along: F64, center: Point, half: F64) -> Rung {
 }
 
 fn curve_rungs(skeleton: Stroke, pen: Pen) -> List<Rung> {
-  (nodes, last) = (skeleton.nodes, skeleton.nodes.size - 1)
+  var nodes = copy skeleton.nodes
+  last = nodes.size - 1
+  if skeleton.start is :serif {
+    nodes[0].at.y += serif_overhang(nodes[0].at - nodes[1].at, pen)
+  }
+
+  if skeleton.end is :serif {
+    nodes[last].at.y += serif_overhang(nodes[last].at - nodes[last - 1].at, pen)
+  }
 
   // A ring's two ends look past the seam, so that they get the same rung and leave no crack.
   is_ring = distance(nodes[0].at, nodes[last].at) < 1e-6
@@ -146,6 +154,11 @@ fn curve_rungs(skeleton: Stroke, pen: Pen) -> List<Rung> {
   }
 
   rungs
+}
+
+// An upright serif on a curve, as in U, reaches as far as one on a stem.
+fn serif_overhang(outward: Point, pen: Pen) -> F64 {
+  outward.normalize_or_zero().y * pen.hairline() / 2.0
 }
 
 // The shape of one end. It takes up `length` of the stroke, and swells it by up to `swell`.

@@ -48,17 +48,17 @@ G roman                           H roman                           I roman
 
 J roman                           K roman                           L roman
     .++++++++++++                 .+++.            ++.              .+++.
-          +##                      ##+          .++.                 ##+
+          +##                      ##+          +++                  ##+
           +##                      ##+        +++                    ##+
-          +##                      ##+      ++.                      ##+
-          +##                      ##+   .++                         ##+
-          +##                      ##+ +++                           ##+
-          +##                      ####+.                            ##+
-          +##                      ##++###+                          ##+
-          +##                      ##+  ++##++                       ##+
-#+        +##                      ##+     +###++                    ##+
-++        ##+                      ##+       .+###+.                 ##+
- ++     .##.                       ##+          .+###+.              ##+             ..
+          +##                      ##+     +++                       ##+
+          +##                      ##+  .++.                         ##+
+          +##                      ##++++                            ##+
+          +##                      ###+                              ##+
+          +##                      ##++#+.                           ##+
+          +##                      ##+  +##++                        ##+
+#+        +##                      ##+    .+##++                     ##+
+++        ##+                      ##+       .+##++                  ##+
+ ++     .##.                       ##+          ++##++               ##+             ..
    +++++++                        .+++.            +++++.           .+++++++++++++++++.
 
 
@@ -95,8 +95,8 @@ P roman                           Q roman                           R roman
                                                      +##+++.
                                                         ...
 S roman                           T roman                           U roman
-    .++++++++                     ++++++++++++++++++++              .++++.             .+++.
-  +#+       .++                   +        ##+       .               .##.                #
+    .++++++++                     ++++++++++++++++++++              .++++.              +++.
+  +#+       .++                   +        ##+       .               .##                 #
  +#+         ++                            ##+                        ##                 #
  +#.                                       ##+                        ##                 #
  .##+                                      ##+                        ##                 #
@@ -159,18 +159,18 @@ F swash                           H swash                            J swash
 
 
 K swash                            L swash                           M swash
-   ++++++++++             ++.        .+++++++.                          +++++++++++                     +++.
- ++.      ##+          .++          ++     ##+                        ++.      ++##+                   +##+
-#+        ##+        +++           ++      ##+                       #+        ++.##+                 ++##+
-#.        ##+     .++.             #+      ##+                       #.        ++ .##+               +. ##+
-+#+.      ##+   +++                .       ##+                       +#+.      ++  +##+             +.  ##+
-  ++      ##+ ++.                          ##+                         ++      ++   +##+          .+.   ##+
-          ####+                            ##+                                 ++    +##+        .+     ##+
-          ##++##++                         ##+                                 ++     +##+      ++      ##+
-          ##+  +###++                      ##+                                 ++      +##+    ++       ##+
-          ##+    .+###+.                   ##+             #+                  ++       +##.  ++        ##+
-          ##+       .+###+.                ##+             +                   ++        +##.++         ##+
-          ##+          ++###+              ##+           ++.                   ++         +++.          ##+
+   ++++++++++            .++.        .+++++++.                          +++++++++++                     +++.
+ ++.      ##+          +++          ++     ##+                        ++.      ++##+                   +##+
+#+        ##+       .++.           ++      ##+                       #+        ++.##+                 ++##+
+#.        ##+     +++              #+      ##+                       #.        ++ .##+               +. ##+
++#+.      ##+  +++.                .       ##+                       +#+.      ++  +##+             +.  ##+
+  ++      ##++++                           ##+                         ++      ++   +##+          .+.   ##+
+          ###.                             ##+                                 ++    +##+        .+     ##+
+          ##+##+.                          ##+                                 ++     +##+      ++      ##+
+          ##+ .+##+.                       ##+                                 ++      +##+    ++       ##+
+          ##+    .+##+.                    ##+             #+                  ++       +##.  ++        ##+
+          ##+       ++##++                 ##+             +                   ++        +##.++         ##+
+          ##+          ++##++              ##+           ++.                   ++         +++.          ##+
          ++++             +++++.          .++++++++++++++.                     ++.                     .+++.
 
 
@@ -191,7 +191,7 @@ N swash                                     R swash                            T
 
 
 U swash                            V swash                                        W swash
-   +++++++++++              +++.      ++++++++++.                  +++++++++.        ++++++++++.                           +++++++++.
+   ++++++++++.              +++.      ++++++++++.                  +++++++++.        ++++++++++.                           +++++++++.
  ++.      ##+                ++     ++.      .##+                 .+       .+#.    ++.      +##             +##            +       .+++
 #+        ##+                ++    #+         +##.               .+          .#.  #+         ##+           ++##+          ++          #.
 #.        ##+                ++    #.          +##.             .+            #+  #.         +##.         .+ +##         .+           #+
@@ -208,11 +208,11 @@ U swash                            V swash                                      
 
 X swash                            Y swash
    +++++++++++              ++.       ++++++++++.                +++++++++.
- ++.       +##+           .+.       ++.       +##+              ++        +++
-#+          .###.        ++        #+          .+#+           .+.           +#
-#.            +##+     .+.         #.            +##+        ++             +#
-+#+.           .###.  ++           +#+.            +##.     ++            .+#.
-  ++             +##++.              ++             .##+  ++              ++
+ ++.       +##+           .+.       ++.       +##+              ++        +#+
+#+          .###.        ++        #+          .+#+           .+.           #+
+#.            +##+     .+.         #.            +##+        ++             ++
++#+.           .###.  ++           +#+.            +##.     ++            ++#.
+  ++             +##++.              ++             .##+  ++             .++
                   .###.                               +##++
                  ++ +##+                               ###
                .++   .###.                             ###
