@@ -38,6 +38,11 @@ fn read_initials(text: Str) -> Initials {
       and every index, letter in result { letter.name == "{initials_in(text)[index]}" }
   }
 
+  // Any two or three letters of the alphabet are accepted.
+  claim succeeds
+    == (2 <= initials_in(text).size <= 3
+      and every one in initials_in(text) { Letter.from_name("{one}") is not none })
+
   var letters = List<Letter>()
   for character in text.chars {
     if character is ' ' | '.' | '&' | '+' { continue }
@@ -68,6 +73,19 @@ fn main() -> u8 {
       }
     }
   }
+
+  // Nobody is turned away: a request that can be read is searched for, and any design that's found
+  // leads to a sheet.
+  claim after cli.read<Options>(_, _, _, _, _) returned asked {
+    read_initials(asked.initials) called
+  }
+
+  claim after read_initials(_) returned letters { search.best_designs(letters, _) called }
+  claim before search.best_designs(_, shape) {
+    any cli.read<Options>(_, _, _, _, _) returned asked { shape == asked.frame }
+  }
+
+  claim after search.best_designs(_, _) returned best { best.is_empty() or deliver(_, _) called }
 
   // That sheet is what's delivered, no other file is touched, and success means that it was.
   claim before deliver(page, _) { last sheet.svg(_) returned drawn and page == drawn }
