@@ -52,7 +52,12 @@ fn read_initials(text: Str) -> Initials {
   Initials.of(letters) else fail BadInitials.wrong_count
 }
 
-fn deliver(page: Str, out: Path?) { io.save_or_print(out, add => add(page)) }
+fn deliver(page: Str, out: Path?) {
+  // A sheet that couldn't be written doesn't count as delivered.
+  claim if succeeds { io.save_or_print(_, _) returned _ }
+
+  io.save_or_print(out, add => add(page))
+}
 
 fn main() -> u8 {
   // Every design on the sheet has the initials that were asked for, in order, and is in the frame

@@ -1,5 +1,5 @@
 // These tests run the real main on a simulated machine.
-import server/scenarios { CommandResult, read_file, run_command }
+import server/scenarios { CommandResult, main_host, read_file, run_command, write_file }
 import /test/proofreading { monograms_on }
 
 fn with_tool(scene: fn()) { scenarios.run(main, autostart: false, scene) }
@@ -52,5 +52,16 @@ test "a bad request is refused with its reason, and writes nothing" with scenari
     refused = run_command("{request} --out sheet.svg")
     expect refused.exit_code == 2 and refused.stdout == "" and refused.stderr.contains(reason)
     expect read_file("sheet.svg") is none
+  })
+}
+
+test "a full disk is reported, and leaves the old sheet as it was" with scenarios {
+  set_time_limit(120s)
+  with_tool(() => {
+    write_file("sheet.svg", "the old sheet")
+    main_host().edit_disk(disk => { disk.free_bytes = 100 })
+    failed = run_command("IT --out sheet.svg")
+    expect failed.exit_code == 3 and failed.stderr.contains("the disk is full")
+    expect read_file("sheet.svg") == "the old sheet"
   })
 }
