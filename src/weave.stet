@@ -20,6 +20,8 @@ claim every woven: Woven {
       != identical(woven.over(), woven.crossing.second)
     and identical(woven.over(), woven.crossing.first)
       == identical(woven.under(), woven.crossing.second)
+    and identical(woven.over(), woven.crossing.second)
+      == identical(woven.under(), woven.crossing.first)
 }
 
 pub type Weave {
