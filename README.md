@@ -63,7 +63,7 @@ if every placement were rejected.
 | The first design found for a pair | all 676 | |
 | The first design found for a triple | a sample | all 17,576 |
 | Every design that a user could get for a pair | 13, which have every letter | all 676 |
-| Every design that a user could get for a triple | one | |
+| Every design that a user could get for a triple | one | 78, which have every letter in every position |
 
 `stet prove` checks the proofs, and `stet test --scripts` runs the tests. After changing a letter or
 the geometry, also build and run each program in slow/, as in `stet build slow/every_pair.stet`.

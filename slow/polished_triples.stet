@@ -1,0 +1,31 @@
+// Inspects all the designs that a user could get for a sample of triples, which has every letter in
+// every position three times in each frame. It takes about five minutes.
+import random
+import /src/alphabet { Letter }
+import /src/frame { Frame }
+import /src/layout { Initials }
+import /src/search
+import /test/survey { Survey }
+
+fn shuffled_alphabet(edit rng: random.Rng) -> List<Letter> {
+  var letters = List<Letter>()
+  letters.extend(Letter.all)
+  rng.shuffle(edit letters)
+  letters
+}
+
+fn main() -> u8 {
+  var survey = Survey.new(), rng = random.new(1)
+  for frame in Frame.all {
+    for _ in 0..3 {
+      seconds = shuffled_alphabet(edit rng)
+      thirds = shuffled_alphabet(edit rng)
+      for index, first in Letter.all {
+        initials: Initials = [first, seconds[index], thirds[index]]
+        survey.inspect(search.best_designs(initials, frame), initials, frame)
+      }
+    }
+  }
+
+  survey.report()
+}
