@@ -8,6 +8,12 @@
   seen. It's hidden if a gap would be cut in it, or if another letter touches it without crossing.
 - **Do a letter's own strokes weave, as in the middle of an X?** We say no. They're joined, and a
   crossing is always between two letters.
+- **Must the order be plain at a glance?** The spec doesn't say, and we go by the letters' middles,
+  which may coincide. So the first design for YK can be read as KY. Insisting that each letter starts
+  well to the right of the one before would lose the designs that have one letter inside another.
+- **Should a placement be rejected if two letters together look like a third?** We say no, as long as
+  each shows its own features. But in one ink, an F with an L can look like an E, and an O with an I
+  like a Φ. The stationer has to pass over those.
 
 ## Rules that must always hold
 1. Every letter passes over another at least once, and under another at least once.
@@ -22,6 +28,7 @@
   or into a serif or a joint.
 - Each letter's identifying features are named in test/features.stet, and marked on its strokes in
   src/alphabet.stet. An O has none.
+- A letter is in one piece but for its gaps, and no stroke comes out through one that it ends on.
 - Strokes go over and under by turns, as far as the rules above allow.
 - "In order" goes by the middles of the letters. Two letters may share a middle, one inside the other.
 - A letter is stretched to between 0.62 and 1.6 times its natural width, and is at least 0.55 times

@@ -33,7 +33,9 @@ stroke goes under are really cut out, so a design can be lifted from the sheet a
 - Those designs are the first few of the search's ranking, as many as were asked for if there are
   that many. None scores higher than one before it, and every two differ by the set amount. How
   they're scored and compared is only tested.
-- A request succeeds only if that sheet was handed over to be saved or printed.
+- Any two or three letters of the built-in alphabet are accepted and searched for. If the search finds
+  a design, the sheet is handed over to be saved or printed, and the request succeeds only if that
+  did. That its bytes end up in the right file is only tested.
 - Each crossing that was found is woven, and has exactly one upper stroke, with another letter's
   stroke below it. Among those crossings, every letter passes over at least once and under at least once.
 - No stroke goes under where the zone kept for its gap reaches a marked feature.
@@ -48,7 +50,9 @@ if every placement were rejected.
 
 **Only tested:**
 - **The letters.** Each is compared with its picture in src/specimen.txt. Its marked features are
-  compared with test/features.stet, which says separately where they are.
+  compared with test/features.stet, which says separately where they are. From the narrowest stretch
+  and the finest pen to the widest and boldest, it's tested to be in one piece, with the ends of its
+  joining strokes covered.
 - **The geometry:** finding and measuring crossings and their zones, keeping letters apart, and cutting
   the gaps. test/inspection.stet judges the finished ink by NOTES.md's numbered rules, and finds and
   measures the crossings for itself. It does share the program's letters, ribbons, frames and segments.

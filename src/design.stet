@@ -36,8 +36,8 @@ pub type Design {
   // So the weave's rules are about every letter that's drawn.
   claim @weave.letter_count == @glyphs.size == @placement.spots.size
   claim every woven in @weave.crossings { woven.crossing.angle >= 35.0 }
-  // A gap is cut inside the lower stroke's zone, which keeps off that stroke's feature and its
-  // ends, and off the zone of every other crossing.
+  // The lower stroke's zone keeps off that stroke's feature and its ends, and off the zone of every
+  // other crossing. That its gap is cut inside the zone is only tested.
   claim every woven in @weave.crossings {
     not woven.under().reaches_feature(@glyphs) and woven.under().spares_ends(@glyphs)
   }
