@@ -1,6 +1,7 @@
 // These tests run the real main on a simulated machine.
 import server/scenarios { CommandResult, main_host, read_file, run_command, write_file }
 import /test/proofreading { monograms_on }
+import /test/stems
 
 fn with_tool(scene: fn()) { scenarios.run(main, autostart: false, scene) }
 
@@ -38,6 +39,25 @@ test "the sheet that's printed has the initials in order, inside the frame that 
     drawn = monograms_on(run_command("O.C. --frame oval --count 3").stdout)
     expect drawn.map(one => one.spelling()) == ["oc", "oc", "oc"]
     expect drawn.all(one => one.rules.map(rule => rule.shape()) == ["wide oval", "wide oval"])
+  })
+}
+
+test "the stems on a sheet stand in the order that was typed" with scenarios {
+  set_time_limit(120s)
+  (request, stem_count, least_designs) = each(
+    ("IL", 2, 6),
+    ("YK --count 500", 2, 6),
+    ("J&E", 2, 3),
+    ("TE --frame oval", 2, 3),
+    ("JBD --frame diamond", 3, 1),
+    ("IOL --count 500", 2, 6),
+  )
+  with_tool(() => {
+    expect run_command("{request} --out sheet.svg") == CommandResult {}
+    drawn = monograms_on(read_file("sheet.svg") else panic("the sheet was saved"))
+    expect drawn.size >= least_designs
+    expect drawn.all(one => one.stems().size == stem_count)
+    expect drawn.filter(one => not stems.are_in_order(one.stems())).map(one => one.id) == []
   })
 }
 

@@ -1,5 +1,6 @@
 // Reads a sheet's SVG back, so that tests can look at what a customer would see.
 import /src/geometry { Bounds, Point, Polygon, point }
+import ./stems
 
 // `center` is on the paper. All else is measured from there, with y pointing up again.
 pub data Monogram {
@@ -33,6 +34,11 @@ pub fn Rule.reach(self, place: Point) -> F64 {
 }
 
 pub fn Monogram.spelling(self) -> Text { @initials.map(initial => initial.name).join("") }
+
+// The middles of its one-stem letters' stems, in the order of the initials.
+pub fn Monogram.stems(self) -> List<F64> {
+  @initials.filter_map(initial => stems.stem_middle(initial.name, initial.shapes))
+}
 
 // The part of the paper that its border takes up.
 pub fn Monogram.bounds(self) -> Bounds {
