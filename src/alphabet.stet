@@ -51,6 +51,19 @@ pub fn Letter.strokes(self, form: Form) -> List<Stroke> {
   }
 }
 
+// Where the middle of the stem is in the letter's square, if it has just one upright stem. A J's is
+// its straight part, and a Y's is the part below its fork.
+pub table stem_x(letter: Letter, form: Form) -> F64? {
+  :b or :d or :e or :f or :k or :p or :r | _      => 0.0
+  :i or :y                               | _      => 50.0
+  :j                                     | _      => 74.0
+  :l                                     | :roman => 0.0
+  :l                                     | :swash => 20.0
+  :t                                     | :roman => 50.0
+  :t                                     | :swash => 58.0
+  _                                      | _      => none
+}
+
 const thin = 0.0
 const thick = 1.0
 

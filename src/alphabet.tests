@@ -3,6 +3,7 @@ import ./geometry { Bounds, Point }
 import ./layout { Initials, Layout }
 import ./ribbon { Pen, Ribbon }
 import /test/features { features_of }
+import /test/stems
 
 // The letter is 100 high.
 fn inked(letter: Letter, form: Form, pen: Pen, stretch: F64 = 1.0) -> List<Ribbon> {
@@ -94,6 +95,18 @@ test "the leg of a wide, bold K doesn't come out through its stem" {
   [upright, _, leg] =
     inked(:k, :roman, Pen { size: 1.1 }, stretch: 1.55) else panic("a K has three strokes")
   expect leg.bounds.low.x > upright.rung(50.0).left.x - 1e-9
+}
+
+test "a letter's one stem is drawn where `stem_x` says, at any stretch and with any pen" {
+  (letter, stretch, size) = (each(Letter.all), each(stretches), each(pen_sizes))
+  for form in letter.forms() {
+    shapes = inked(letter, form, Pen { size }, stretch).map(one => one.outline)
+    drawn = stems.stem_middle(letter.name, shapes)
+    expect (drawn is none) == (stem_x(letter, form) is none)
+    if (drawn, stem_x(letter, form)) is (some(middle), some(x)) {
+      expect (middle - x * letter.width * stretch).abs() < 0.01
+    }
+  }
 }
 
 test "every letter but O has an identifying feature" {

@@ -14,6 +14,12 @@ pub data Spot { letter: Letter, form: Form, center: Point, height: F64, stretch:
 
 pub fn Spot.size(self) -> Point { point(@letter.width * @stretch, 1.0) * @height }
 
+// Where the middle of its stem is, if it's one of the letters that have one upright stem.
+fn Spot.stem_x(self) -> F64? {
+  in_square = try alphabet.stem_x(@letter, @form)
+  @center.x + (in_square - 50.0) / 100.0 * @size().x
+}
+
 // The pen is enlarged along with the letters.
 pub data Placement { spots: List<Spot>, pen: Pen }
 
@@ -52,6 +58,14 @@ pub type Design {
   }
   claim every next in 1..@placement.spots.size {
     @placement.spots[next - 1].center.x <= @placement.spots[next].center.x
+  }
+  // So do the stems of any two one-stem letters, whether or not they're neighbors.
+  claim every later, spot in @placement.spots {
+    every earlier in 0..later {
+      if @placement.spots[earlier].stem_x() is some(left) and spot.stem_x() is some(right) {
+        left < right
+      }
+    }
   }
   // Every stroke is inside the frame.
   claim every glyph in @glyphs {

@@ -6,10 +6,12 @@ import /src/frame { Frame }
 import /src/geometry { Bounds, Point, Polygon, Segment, distance, point }
 import /src/ribbon { Pen, Ribbon }
 import ./features { features_of }
+import ./stems
 
 pub type Breach =
   | wrong_initials
   | out_of_order
+  | stems_out_of_order
   | distorted_letter
   | wrong_frame
   | outside_frame
@@ -47,6 +49,7 @@ pub fn Print.breaches(self, initials: [Letter], frame: Frame) -> List<Breach> {
   met = meetings(letters, @inks)
 
   var found = placement_breaches(spots, initials) + weave_breaches(met, spots.size)
+  if not stems.are_in_order(@stem_middles()) { found.push(:stems_out_of_order) }
   if @frame != frame { found.push(:wrong_frame) }
   if met.size != @crossing_count { found.push(:miscounted_crossings) }
   for letter, ink in @inks {
@@ -64,6 +67,15 @@ pub fn Print.breaches(self, initials: [Letter], frame: Frame) -> List<Breach> {
   }
 
   Breach.all.filter(breach => found.has(breach))
+}
+
+fn Print.stem_middles(self) -> List<F64> {
+  var middles = List<F64>()
+  for letter, spot in @placement.spots {
+    if stems.stem_middle(spot.letter.name, @inks[letter]) is some(middle) { middles.push(middle) }
+  }
+
+  middles
 }
 
 fn placement_breaches(spots: [Spot], initials: [Letter]) -> List<Breach> {

@@ -41,6 +41,19 @@ test "it notices letters that are out of order, squeezed or dwarfed" {
   expect placement_breaches([left, odd], [:a, :b]) == [Breach.distorted_letter]
 }
 
+test "it notices stems that are out of order or in line, even with a letter between them" {
+  (offset, is_noticed) = each((-20.0, true), (0.0, true), (0.001, true), (0.02, false))
+  spots = [spot(:i, 0.0, 0.0), spot(:o, 0.0, 0.0), spot(:t, offset, 0.0)].map(one => Spot {
+    ..one,
+    height: 100.0,
+  })
+
+  pen = Pen { size: 1.0 }
+  inks = spots.map(one => uncut(one, pen).map(inked => inked.outline))
+  piled = Print { frame: :round, placement: Placement { spots, pen }, inks, crossing_count: 0 }
+  expect piled.breaches_as_asked().has(:stems_out_of_order) == is_noticed
+}
+
 test "it notices a letter that has no gap" {
   var spoiled = linked_rings()
   spoiled.leave_uncut(each(0, 1))

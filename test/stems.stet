@@ -1,5 +1,5 @@
 // Finds a letter's stem in its ink, without asking the alphabet where that is.
-import /src/geometry { Polygon }
+import /src/geometry { Polygon, Segment }
 
 // The letters that have one upright stem, by name.
 const one_stemmed = "bdefijklprty"
@@ -9,21 +9,27 @@ const one_stemmed = "bdefijklprty"
 pub fn stem_middle(name: Str, shapes: [Polygon]) -> F64? {
   if not one_stemmed.contains(name) { return none }
 
-  var lengths = Map<Int, F64>()
-  for shape in shapes {
-    for index in 0..shape.corners.size {
-      edge = shape.edge(index)
-      x = hundredths(edge.start.x)
-      if x == hundredths(edge.end.x) { lengths.get_or_insert(x, 0.0) += edge.length() }
-    }
-  }
-
-  [one, other, ..] =
-    lengths.entry_list().sorted_by(line => -line.value) else panic("a stem has two edges")
-  F64(one.key + other.key) / 200.0
+  uprights = shapes
+    .flat_map(shape => List.filled_by(shape.corners.size, index => shape.edge(index)))
+    .filter(edge => is_in_line(edge.start.x, edge.end.x))
+  one = fullest_line(uprights)
+  other = fullest_line(uprights.filter(edge => not is_in_line(edge.start.x, one)))
+  ((one * 100.0).round() + (other * 100.0).round()) / 200.0
 }
 
-fn hundredths(x: F64) -> Int { (x * 100.0).round().to_int() else panic("ink is finite") }
+// Two points of one upright line may have been rounded opposite ways.
+fn is_in_line(x: F64, other: F64) -> Bool { (x - other).abs() < 0.015 }
+
+fn fullest_line(uprights: [Segment]) -> F64 {
+  fullest = uprights.max_by(edge => {
+    (
+      uprights.filter(one => is_in_line(one.start.x, edge.start.x)).sum(one => one.length()),
+      edge.length(),
+    )
+  })
+
+  fullest?.start.x else panic("a stem has two edges")
+}
 
 // Whether each is strictly to the left of all that come after it.
 pub fn are_in_order(middles: [F64]) -> Bool {
