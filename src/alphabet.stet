@@ -37,7 +37,8 @@ pub table Letter | width: F64 {
 pub fn Letter.capital(self) -> Text { @name.upper_ascii() }
 
 // A plain L can cross another only once, however they're stretched, and that's too few to weave.
-// An H and a W cross only at shallow angles. So such letters have a swash form too.
+// An H and a W cross only at shallow angles. A plain E can't be woven with a J whose stem comes
+// first. So such letters have a swash form too.
 pub type Form = roman | swash
 
 pub fn Letter.forms(self) -> List<Form> {
@@ -263,7 +264,8 @@ fn swash_strokes(letter: Letter) -> List<Stroke>? {
       stem((58, 0), (58, 100), thick, :serif, :joined),
     ]
     :a => [flourish(letter, :foot_left)] + roman_strokes(letter)
-    :f | :h | :k | :m | :r | :u => [flourish(letter, :head_left)] + roman_strokes(letter)
+    :b | :d | :e | :f | :h | :k | :m | :p | :r | :u =>
+      [flourish(letter, :head_left)] + roman_strokes(letter)
     :x => [flourish(letter, :head_left, inset: 4.0)] + roman_strokes(letter)
     :n | :v | :w =>
       [flourish(letter, :head_left)] + roman_strokes(letter) + [flourish(letter, :head_right)]

@@ -142,6 +142,22 @@ Y roman                           Z roman                           A swash
           .+++.                   ++++++++++++++++++.                  +++++++++.                  .+++.
 
 
+B swash                           D swash                            E swash
+   +++++++++++++++++++.              ++++++++++++++++++++++             +++++++++++++++++++++++.
+ ++.      ##+        +##+          ++.      ##+           ++#+        ++.      ##+            ..
+#+        ##+          +##        #+        ##+              +#+     #+        ##+
+#.        ##+          .##.       #.        ##+               +##.   #.        ##+
++#+.      ##+         .##+        +#+.      ##+                +##   +#+.      ##+
+  ++      ##+......+++#+.           ++      ##+                 ##+    ++      ##+         +
+          ##+.....+++++++                   ##+                 ##+            ##++++++++++#
+          ##+          .+#+.                ##+                 ##+            ##+         .
+          ##+            +##                ##+                +##             ##+
+          ##+            +##                ##+               +##.             ##+
+          ##+            ##+                ##+              +#+               ##+
+          ##+         .+#+.                 ##+           ++#+                 ##+             +
+         ++++++++++++++.                   ++++++++++++++++                   ++++++++++++++++++
+
+
 F swash                           H swash                            J swash
    +++++++++++++++++++++++.          ++++++++++              .++++      .++++++++++++++++++
  ++.      ##+             .        ++.      ##+               +##     +#+            ##+
@@ -174,49 +190,49 @@ K swash                            L swash                           M swash
          ++++             +++++.          .++++++++++++++.                     ++.                     .+++.
 
 
-N swash                                     R swash                            T swash
-   +++++++++++.              +++++++++.        ++++++++++++++++++++.               +++++++++++++++++++.
- ++.      +++##+              #      .+++    ++.      ##+         ++#+.         .#+.        ##+       .
-#+        ++ +##+             #         #.  #+        ##+           +##.       +#+          ##+
-#.        ++  .###.           #         #+  #.        ##+            ###       ##           ##+
-+#+.      ++    +##+          #       +++   +#+.      ##+           +##.       ##           ##+
-  ++      ++     +###.        #      .+.      ++      ##+         ++#+.        .#+          ##+
-          ++       +##+       #                       ##+++++++##++.             +##.       ##+
-          ++        +##+      #                       ##+     .###+                         ##+
-          ++         .###.    #                       ##+       .###.                       ##+
-          ++           +##+   #                       ##+         +###.                     ##+
-          ++            +##+  #                       ##+           +##+                    ##+
-          ++             .###.#                       ##+            .+##+                  ##+
-          ++.              ++++                      ++++              .+++.               ++++
+N swash                                     P swash                           R swash
+   +++++++++++.              +++++++++.        ++++++++++++++++++++.             ++++++++++++++++++++.
+ ++.      +++##+              #      .+++    ++.      ##+         ++#+.        ++.      ##+         ++#+.
+#+        ++ +##+             #         #.  #+        ##+           .##+      #+        ##+           +##.
+#.        ++  .###.           #         #+  #.        ##+            +##      #.        ##+            ###
++#+.      ++    +##+          #       +++   +#+.      ##+            +##      +#+.      ##+           +##.
+  ++      ++     +###.        #      .+.      ++      ##+           +##.        ++      ##+         ++#+.
+          ++       +##+       #                       ##+       .++#++                  ##+++++++##++.
+          ++        +##+      #                       ##+++++++++..                     ##+     .###+
+          ++         .###.    #                       ##+                               ##+       .###.
+          ++           +##+   #                       ##+                               ##+         +###.
+          ++            +##+  #                       ##+                               ##+           +##+
+          ++             .###.#                       ##+                               ##+            .+##+
+          ++.              ++++                      ++++                              ++++              .+++.
 
 
-U swash                            V swash                                        W swash
-   ++++++++++.              +++.      ++++++++++.                  +++++++++.        ++++++++++.                           +++++++++.
- ++.      ##+                ++     ++.      .##+                 .+       .+#.    ++.      +##             +##            +       .+++
-#+        ##+                ++    #+         +##.               .+          .#.  #+         ##+           ++##+          ++          #.
-#.        ##+                ++    #.          +##.             .+            #+  #.         +##.         .+ +##         .+           #+
-+#+.      ##+                ++    +#+.         ###             +          .+++   +#+.        ###         #   ##+        +.         +++
-  ++      ##+                ++      ++          ##+           +.          ++.      ++        .##.       +.   +##.      ++         .+.
-          ##+                ++                  .##+         +.                               +##      .+     ##+      +
-          ##+                ++                   .##+       +.                                .##+     #      +##.    +.
-          ##+                +                     +##.     ++                                  +##    +.       ##+   .+
-          +##               .+                      +##.   ++                                    ##+  ++        .##.  #
-           +##.            .+                        ###  ++                                     +##. +          +## ++
-            .+#+.        +++                          ##+.+                                       ##++.          .##++
-               .+++++++++.                            .+++                                        .+++            +++.
+T swash                           U swash                            V swash
+    +++++++++++++++++++.             ++++++++++.              +++.      ++++++++++.                  +++++++++.
+ .#+.        ##+       .           ++.      ##+                ++     ++.      .##+                 .+       .+#.
++#+          ##+                  #+        ##+                ++    #+         +##.               .+          .#.
+##           ##+                  #.        ##+                ++    #.          +##.             .+            #+
+##           ##+                  +#+.      ##+                ++    +#+.         ###             +          .+++
+.#+          ##+                    ++      ##+                ++      ++          ##+           +.          ++.
+  +##.       ##+                            ##+                ++                  .##+         +.
+             ##+                            ##+                ++                   .##+       +.
+             ##+                            ##+                +                     +##.     ++
+             ##+                            +##               .+                      +##.   ++
+             ##+                             +##.            .+                        ###  ++
+             ##+                              .+#+.        +++                          ##+.+
+            ++++                                 .+++++++++.                            .+++
 
 
-X swash                            Y swash
-   +++++++++++              ++.       ++++++++++.                +++++++++.
- ++.       +##+           .+.       ++.       +##+              ++        +#+
-#+          .###.        ++        #+          .+#+           .+.           #+
-#.            +##+     .+.         #.            +##+        ++             ++
-+#+.           .###.  ++           +#+.            +##.     ++            ++#.
-  ++             +##++.              ++             .##+  ++             .++
-                  .###.                               +##++
-                 ++ +##+                               ###
-               .++   .###.                             ###
-              ++       +##+                            ###
-            .+.         .+##+                          ###
-           ++             +##+                         ###
-         .++               .+++.                      .+++.
+W swash                                                 X swash                            Y swash
+   ++++++++++.                           +++++++++.        +++++++++++              ++.       ++++++++++.                +++++++++.
+ ++.      +##             +##            +       .+++    ++.       +##+           .+.       ++.       +##+              ++        +#+
+#+         ##+           ++##+          ++          #.  #+          .###.        ++        #+          .+#+           .+.           #+
+#.         +##.         .+ +##         .+           #+  #.            +##+     .+.         #.            +##+        ++             ++
++#+.        ###         #   ##+        +.         +++   +#+.           .###.  ++           +#+.            +##.     ++            ++#.
+  ++        .##.       +.   +##.      ++         .+.      ++             +##++.              ++             .##+  ++             .++
+             +##      .+     ##+      +                                   .###.                               +##++
+             .##+     #      +##.    +.                                  ++ +##+                               ###
+              +##    +.       ##+   .+                                 .++   .###.                             ###
+               ##+  ++        .##.  #                                 ++       +##+                            ###
+               +##. +          +## ++                               .+.         .+##+                          ###
+                ##++.          .##++                               ++             +##+                         ###
+                .+++            +++.                             .++               .+++.                      .+++.

@@ -23,12 +23,25 @@ expect_count() {
   [ "$found" = "$3" ] || { echo "expected $3 of '$2' in $1, but got $found"; exit 1; }
 }
 
+# Checks the cksum of the sheet for a request.
+expect_sheet() {
+  expected_sum=$1
+  shift
+  expect_exit 0 "$PROGRAM" "$@"
+  [ "$(cksum < out)" = "$expected_sum" ] || { echo "the sheet for $* has changed"; exit 1; }
+}
+
 # The same request gives the same sheet, whether it's printed or saved.
 expect_exit 0 "$PROGRAM" "A & Q" --frame oval --out saved.svg
 expect_exit 0 "$PROGRAM" aq -f oval
 cmp saved.svg out
 expect_count out 'id="monogram-' 6
 expect_count out 'class="initial-q"' 6
+
+# A customer may have chosen from one of these by its number, so they mustn't change unnoticed.
+expect_sheet '943064092 43886' AQ
+expect_sheet '2528230050 49080' KOW --frame oval
+expect_sheet '2632315881 478564' MT --frame diamond --count 500
 
 # The widest letters in the tightest frame, with every design that can be found.
 expect_exit 0 "$PROGRAM" WMW --frame diamond --count 9223372036854775807
