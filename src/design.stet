@@ -29,7 +29,8 @@ pub spec fn Placement.spells(self, initials: [Letter]) -> Bool {
 }
 
 pub type Fault =
-  | out_of_order  // A letter's middle is to the left of the one before it.
+  | out_of_order        // A letter's middle is to the left of the one before it.
+  | stems_out_of_order  // A letter's one stem isn't to the right of every earlier one.
   | outside_frame
 
 pub type Design {
@@ -99,6 +100,8 @@ pub fn Design.new(proposed: Placement, frame: Frame) -> Design {
     fail Fault.out_of_order
   }
 
+  if not are_stems_in_order(spots) { fail Fault.stems_out_of_order }
+
   glyphs = spots.map(spot => glyph_at(spot, placement.pen))
   if not glyphs.all(glyph => glyph.ribbons.all(inked => fits(inked, frame))) {
     fail Fault.outside_frame
@@ -111,6 +114,23 @@ pub fn Design.new(proposed: Placement, frame: Frame) -> Design {
 // The shapes to fill for one of the letters.
 pub fn Design.ink(self, letter: Size) -> List<Polygon> {
   gaps.pieces(letter, @glyphs, @weave, @placement.pen)
+}
+
+// A sheet rounds to hundredths, so stems that are any closer than this might be drawn in line.
+const least_stem_step = 0.02
+
+fn are_stems_in_order(spots: [Spot]) -> Bool {
+  every later, spot in spots { spots[..later].all(earlier => is_stem_before(earlier, spot)) }
+}
+
+// It's true too if either letter doesn't have one stem.
+fn is_stem_before(earlier: Spot, later: Spot) -> Bool {
+  claim if result and earlier.stem_x() is some(left) and later.stem_x() is some(right) {
+    left < right
+  }
+
+  (some(left), some(right)) = (earlier.stem_x(), later.stem_x()) else return true
+  left + least_stem_step < right
 }
 
 fn glyph_at(spot: Spot, pen: Pen) -> Glyph {

@@ -33,3 +33,19 @@ test "a placement that hides the tail of a Q is rejected" {
 test "a placement whose letters read from right to left is rejected" {
   expect design_of([spot(:o, 0.5, 0.0), spot(:o, 0.0, 0.0)]) fails Fault.out_of_order
 }
+
+test "a placement whose middles are in order and whose stems aren't is rejected" {
+  spots: List<Spot> = each(
+    [spot(:i, 0.0, 0.0), spot(:l, 0.2, -0.3)],
+    [spot(:i, 0.0, 0.0), spot(:o, 0.1, 0.0), spot(:l, 0.2, -0.3)],
+    // A swash L's stem is further in than a plain one's.
+    [Spot { ..spot(:l, 0.0, 0.0), form: :swash }, spot(:l, 0.1, -0.3)],
+  )
+  expect design_of(spots) fails Fault.stems_out_of_order
+}
+
+test "stems that would be drawn in line are rejected, and any that a sheet tells apart are not" {
+  (offset, is_in_order) = each((0.0, false), (0.009, false), (0.03, true))
+  expect are_stems_in_order([spot(:y, 0.0, 0.0, 100.0), spot(:t, offset, -60.0, 100.0)])
+    == is_in_order
+}

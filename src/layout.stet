@@ -1,5 +1,5 @@
 // Proposes placements. A layout is a style and a row of dials, and every setting of the dials gives
-// letters that are in order and not too distorted to read.
+// letters that aren't too distorted to read, with their middles in order.
 import random { Rng }
 import ./alphabet { Form, Letter }
 import ./design { Placement, Spot }
@@ -114,7 +114,7 @@ fn Layout.height(self, index: Size) -> F64 {
   mix(least_height, 1.0, dial)
 }
 
-// The way from the letter before to this one. It never leads left, so they read in order.
+// The way from the letter before to this one. It never leads left, so their middles are in order.
 fn Layout.step_to(self, index: Size, spots: [Spot]) -> Point {
   match @style {
     :stepped => @dials[1].step(spots)

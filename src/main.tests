@@ -65,6 +65,7 @@ test "a bad request is refused with its reason, and writes nothing" with scenari
   (request, reason) = each(
     ("A", "two or three initials"),
     ("A7", "from A to Z"),
+    ("ÉA", "letters from A to Z"),
     ("AB --frame square", "round"),
     ("AB --count 0", "at least 1"),
   )
