@@ -1,39 +1,38 @@
 # Notes
 
 ## Open questions
-- **Should accented and non-Latin initials be drawn?** The spec says "any pair of initials", and also
-  "a small built-in stroke alphabet". The alphabet is A to Z. Any other letter, such as É, is refused
-  with a message, since dropping the accent would quietly change someone's name.
-- **Is a feature hidden if it crosses on top of another letter?** We say no, since all of it can be
-  seen. It's hidden if a gap would be cut in it, or if another letter touches it without crossing.
-- **Do a letter's own strokes weave, as in the middle of an X?** We say no. They're joined, and a
-  crossing is always between two letters.
-- **Must the order be plain at a glance?** The spec doesn't say, and we go by the letters' middles,
-  which may coincide. So the first design for YK can be read as KY. Insisting that each letter starts
-  well to the right of the one before would lose the designs that have one letter inside another.
-- **Should a placement be rejected if two letters together look like a third?** We say no, as long as
-  each shows its own features. But in one ink, an F with an L can look like an E, and an O with an I
-  like a Φ. The stationer has to pass over those.
+None.
 
 ## Rules that must always hold
 1. Every letter passes over another at least once, and under another at least once.
 2. Each crossing has exactly one upper stroke. It's drawn whole, and the lower one has a gap.
 3. No identifying feature, such as the tail of a Q, is hidden.
 4. No strokes cross at a shallow angle, no junction is crowded, and no two letters' ink touches.
-5. Any pair of initials gets a monogram, in each of the three frames.
+5. Any two or three initials get a monogram, in each of the three frames.
 6. The monogram has the initials that were asked for, in order from left to right, inside its frame.
+7. B, D, E, F, I, J, K, L, P, R, T and Y have one upright stem. For any two of these in a design, the
+   middle of the earlier initial's stem is drawn strictly to the left of the middle of the later one's.
+   That goes for plain and swash forms, for a repeated letter, and for the first and last of three.
 
 ## Other rules
 - A crossing is shallow if it's below 35°. It's crowded if its gap would run into another crossing's,
   or into a serif or a joint.
 - Each letter's identifying features are named in test/features.stet, and marked on its strokes in
   src/alphabet.stet. An O has none.
+- A feature is hidden if a gap would be cut in it, or if another letter touches it without crossing.
+  One that crosses on top of another letter isn't hidden.
+- A letter's own strokes join, and don't weave. A crossing is always between two letters.
+- Two letters that together look like a third, such as FL or OI, aren't rejected for it.
 - A letter is in one piece but for its gaps, and no stroke comes out through one that it ends on.
 - Strokes go over and under by turns, as far as the rules above allow.
-- "In order" goes by the middles of the letters. Two letters may share a middle, one inside the other.
+- "In order" in rule 6 goes by the middles of the letters. Two letters may share a middle, one inside
+  the other, so long as they keep rule 7.
+- A J's stem is its straight part, and a Y's is the part below its fork. A sheet is drawn to a
+  hundredth of a unit, so stems within two hundredths of each other count as in line, and are rejected.
 - A letter is stretched to between 0.62 and 1.6 times its natural width, and is at least 0.55 times
   as tall as the tallest. Some letters may appear with a swash, which gives them more to cross with.
-- Initials may be in either case. Spaces, full stops, & and + among them are ignored.
+- Initials are A to Z, in either case. Any other letter, such as É, is refused. Spaces, full stops,
+  & and + among them are ignored.
 - The oval is wider than it's tall. The initials are navy, gold and wine red, in that order.
 - The best design comes first.
 - The same request always gives the same sheet, and a larger count only adds designs at the end.

@@ -14,6 +14,17 @@ and 1 if nothing could be woven.
 Each design is a group, such as `monogram-1`, with one path for each initial. The gaps where a
 stroke goes under are really cut out, so a design can be lifted from the sheet and printed in one ink.
 
+## How a monogram reads
+
+Twelve letters have one upright stem: B, D, E, F, I, J, K, L, P, R, T and Y. In every design, their
+stems stand from left to right in the order that you typed. So do the middles of all the letters,
+though two may share a middle. Look a design over before you offer it, since there are two limits:
+
+- **The other fourteen letters are ordered by their middles alone.** An A may sit inside a Q, where
+  nothing shows which comes first.
+- **In one ink, two letters together can look like a third.** FL can look like an E, and OI like a Φ.
+  Such designs aren't rejected.
+
 ## How it works
 
 | In src/ | Its job |
@@ -42,6 +53,9 @@ stroke goes under are really cut out, so a design can be lifted from the sheet a
 
 **Checked on every design as it's made,** with a proof that no design can skip the check:
 - The letters' middles go from left to right, and their uncut outlines are inside the frame.
+- For any two one-stem letters, the earlier one's stem is placed strictly to the left of the later
+  one's. That goes by the alphabet's table of stems. That the table has the right twelve letters, that
+  their ink is where it says, and that the order survives the sheet's rounding are only tested.
 - No crossing's measured angle is below 35°. No two crossings' zones overlap on a stroke, and no lower
   stroke's zone reaches the serif or joint at its end.
 
@@ -52,13 +66,15 @@ if every placement were rejected.
 - **The letters.** Each is compared with its picture in src/specimen.txt. Its marked features are
   compared with test/features.stet, which says separately where they are. From the narrowest stretch
   and the finest pen to the widest and boldest, it's tested to be in one piece, with the ends of its
-  joining strokes covered.
+  joining strokes covered, and with its one stem, if it has one, where the table says.
 - **The geometry:** finding and measuring crossings and their zones, keeping letters apart, and cutting
   the gaps. test/inspection.stet judges the finished ink by NOTES.md's numbered rules, and finds and
-  measures the crossings for itself. It does share the program's letters, ribbons, frames and segments.
+  measures the crossings and the stems for itself. It does share the program's letters, ribbons,
+  frames and segments.
 - **That there's a design.** It's proved that a request gets a sheet if `first_design` finds one, and
   that it does is tested, as in the table below.
-- **The SVG.** It's read back for its shapes, colors, border, captions and spacing.
+- **The SVG.** It's read back for its shapes, colors, border, captions and spacing, and for the order
+  of its stems.
 - **The weave's evenness,** against the best of all possible weaves, and **the score,** on a few plain
   preferences. Which designs are best is a matter of taste, and was otherwise judged by eye.
 
