@@ -8,11 +8,21 @@ None.
 2. Each crossing has exactly one upper stroke. It's drawn whole, and the lower one has a gap.
 3. No identifying feature, such as the tail of a Q, is hidden.
 4. No strokes cross at a shallow angle, no junction is crowded, and no two letters' ink touches.
-5. Any two or three initials get a monogram, in each of the three frames.
+5. Any two or three initials get a monogram, in each of the three frames, unless none prints at the
+   size that was asked for.
 6. The monogram has the initials that were asked for, in order from left to right, inside its frame.
 7. B, D, E, F, I, J, K, L, P, R, T and Y have one upright stem. For any two of these in a design, the
    middle of the earlier initial's stem is drawn strictly to the left of the middle of the later one's.
    That goes for plain and swash forms, for a repeated letter, and for the first and last of three.
+8. Nothing that's given for a size has a line or a gap finer than the press can hold. That goes for a
+   stroke's thickness, the length of a piece of it, the paper between two letters or between a letter
+   and the border, and the border's rules and beads and the paper between them.
+9. No. N is the same design on every sheet and by itself, whatever the size, finest or inks. A repair
+   moves no letter, changes no weight and no upper stroke, and keeps rules 1 to 7.
+10. A design that prints at some size prints at every larger one. When a request is said to print from
+    some size, it does, and one mm less is refused.
+11. A request with no --size, --finest, --pick or --ink keeps its sheet, byte for byte, and no refusal
+    writes or changes a file.
 
 ## Other rules
 - A crossing is shallow if it's below 35°. It's crowded if its gap would run into another crossing's,
@@ -33,7 +43,17 @@ None.
   as tall as the tallest. Some letters may appear with a swash, which gives them more to cross with.
 - Initials are A to Z, in either case. Any other letter, such as É, is refused. Spaces, full stops,
   & and + among them are ignored.
-- The oval is wider than it's tall. The initials are navy, gold and wine red, in that order.
+- The oval is wider than it's tall. Unless --ink is given, the initials are navy, gold and wine red,
+  in that order, and the border is navy.
+- --ink colors the letters and the border. A sheet's paper, heading and captions keep their colors.
 - The best design comes first.
 - The same request always gives the same sheet, and a larger count only adds designs at the end.
 - Designs that look alike are shown once, so a sheet may have fewer than the count asks for.
+- A diamond's size is taken between the points of its border.
+- A piece's length is the shortest way from one of its ends to the other.
+- Only a side of a gap that's too narrow is cut back. It stops short of a feature, a serif, a joint,
+  and the room that's kept for the next crossing on its stroke, whether that goes over or under.
+- The inner rule is thickened evenly on both sides, and the outer one only inward. Beads never move,
+  and are all kept or all left out.
+- The letters are drawn to a hundredth of a unit, so their strokes and gaps need 0.015 units to spare.
+  That's 0.002 mm at a size of 25 mm.
