@@ -1,9 +1,10 @@
-// monogram INITIALS [--frame round|oval|diamond] [--count N] [--out FILE]
+// monogram INITIALS [--frame round|oval|diamond] [--count N] [--ink COLORS] [--out FILE]
 import cli
 import io
 import ./alphabet { Letter }
 import ./frame { Frame }
 import ./layout { Initials }
+import ./palette { Palette }
 import ./search
 import ./sheet
 
@@ -12,13 +13,18 @@ data Options {
   initials: Text,         // two or three letters, such as AM, "a & m" or J.R.M.
   frame: Frame = :round,  // the shape around each design
   count: Count = 6,       // the most designs to show
+  ink: Text?,             // one color such as #1f3354, or one for each initial with commas between
   out: cli.File?,         // where to save the sheet, in place of printing it
 }
 
 type Count = Int where it >= 1, "has to be at least 1"
 
 Options is cli.Cli {
-  initials as "INITIALS", frame as "-f --frame", count as "-n --count", out as "-o --out"
+  initials as "INITIALS",
+  frame as "-f --frame",
+  count as "-n --count",
+  ink as "--ink COLORS",
+  out as "-o --out"
 }
 
 table BadInitials | message: LogLine {
@@ -52,6 +58,12 @@ fn read_initials(text: Str) -> Initials {
   Initials.of(letters) else fail BadInitials.wrong_count
 }
 
+fn read_colors(ink: Text?, initials: Initials) -> Palette {
+  claim if ink is none { succeeds }
+
+  if ink is some(text) { Palette.read(text, initials.size) } else { Palette.standard() }
+}
+
 fn deliver(page: Str, out: Path?) {
   // A sheet that couldn't be written doesn't count as delivered.
   claim if succeeds { io.save_or_print(_, _) returned _ }
@@ -62,7 +74,7 @@ fn deliver(page: Str, out: Path?) {
 fn main() -> u8 {
   // Every design on the sheet has the initials that were asked for, in order, and is in the frame
   // that was asked for. There's at least one, and there are no more than were asked for.
-  claim before sheet.svg(shown) {
+  claim before sheet.svg(shown, _) {
     any cli.read<Options>(_, _, _, _, _) returned asked {
       1 <= shown.size <= asked.count and any read_initials(text) returned letters {
         text == asked.initials and every one in shown { one.answers(letters, asked.frame) }
@@ -71,7 +83,7 @@ fn main() -> u8 {
   }
 
   // They're the first of the best designs, so a larger count only adds designs at the end.
-  claim before sheet.svg(shown) {
+  claim before sheet.svg(shown, _) {
     any cli.read<Options>(_, _, _, _, _) returned asked {
       any search.best_designs(_, _) returned best {
         identical(shown, best[..min(asked.count, best.size)])
@@ -85,7 +97,8 @@ fn main() -> u8 {
     read_initials(asked.initials) called
   }
 
-  claim after read_initials(_) returned letters { search.best_designs(letters, _) called }
+  claim after read_initials(_) returned letters { read_colors(_, letters) called }
+  claim after read_colors(_, letters) returned _ { search.best_designs(letters, _) called }
   claim before search.best_designs(_, shape) {
     any cli.read<Options>(_, _, _, _, _) returned asked { shape == asked.frame }
   }
@@ -93,7 +106,7 @@ fn main() -> u8 {
   claim after search.best_designs(_, _) returned best { best.is_empty() or deliver(_, _) called }
 
   // That sheet is what's delivered, no other file is touched, and success means that it was.
-  claim before deliver(page, _) { last sheet.svg(_) returned drawn and page == drawn }
+  claim before deliver(page, _) { last sheet.svg(_, _) returned drawn and page == drawn }
   claim never uses files except [deliver]
   claim if result == 0 { deliver(_, _) returned _ }
 
@@ -102,12 +115,16 @@ fn main() -> u8 {
     return cli.report(cli.invalid("monogram", e.message))
   }
 
+  colors = read_colors(options.ink, initials) catch e {
+    return cli.report(cli.invalid("monogram", e.message))
+  }
+
   designs = search.best_designs(initials, options.frame)
   if designs.is_empty() {
     return io.report(1, "monogram: no overlap of these initials could be woven")
   }
 
-  page = sheet.svg(designs.first_items(min(options.count, designs.size)))
+  page = sheet.svg(designs.first_items(min(options.count, designs.size)), colors)
   deliver(page, options.out?.path()) catch e {
     return io.report(3, "monogram: couldn't write the sheet: {e}")
   }

@@ -61,6 +61,15 @@ test "the stems on a sheet stand in the order that was typed" with scenarios {
   })
 }
 
+test "one ink changes a sheet's letters and borders, and nothing else" with scenarios {
+  set_time_limit(120s)
+  with_tool(() => {
+    plain = run_command("CO").stdout
+    expect run_command("CO --ink #000000")
+      == CommandResult { stdout: plain.replace("#1f3354", "#000000").replace("#b08a3c", "#000000") }
+  })
+}
+
 test "a bad request is refused with its reason, and writes nothing" with scenarios {
   (request, reason) = each(
     ("A", "two or three initials"),
@@ -68,6 +77,8 @@ test "a bad request is refused with its reason, and writes nothing" with scenari
     ("ÉA", "letters from A to Z"),
     ("AB --frame square", "round"),
     ("AB --count 0", "at least 1"),
+    ("AB --ink black", "--ink takes colors"),
+    ("JRM --ink #000000,#b08a3c", "--ink takes one color, or one for each initial"),
   )
   with_tool(() => {
     refused = run_command("{request} --out sheet.svg")

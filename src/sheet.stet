@@ -4,17 +4,14 @@ import math { tau }
 import ./design { Design }
 import ./frame { Frame }
 import ./geometry { Point, Polygon, point }
-
-// Each initial has its own ink, which helps the eye to follow it through the weave.
-const inks = ["#1f3354", "#b08a3c", "#8a2f42"]
-const frame_ink = "#1f3354"
+import ./palette { Color, Palette }
 
 const most_columns = 3
 const margin = 30
 const heading_height = 70
 const caption_height = 40
 
-pub fn svg(designs: [Design]) -> Text {
+pub fn svg(designs: [Design], colors: Palette = Palette.standard()) -> Text {
   require not designs.is_empty()
 
   frame = designs[0].frame
@@ -30,7 +27,7 @@ pub fn svg(designs: [Design]) -> Text {
     y = margin + heading_height + index / columns * cell_height + half_height
     cells.push("""
       <g transform="translate({x} {y})">
-      {monogram(shown, index + 1)}
+      {monogram(shown, index + 1, colors)}
       <text y="{half_height + 10}" font-size="13" font-style="italic">No. {index + 1}, with {shown.weave.crossings.size} crossings</text>
       </g>
 
@@ -55,15 +52,15 @@ fn half_cell(half_room: F64) -> Int {
 }
 
 // A group that can be lifted out of the sheet as it is, with one path for each initial.
-fn monogram(shown: Design, number: Int) -> Html {
+fn monogram(shown: Design, number: Int, colors: Palette) -> Html {
   var letters = List<Html>()
   for index, spot in shown.placement.spots {
     letters.push(
-      "<path class=\"initial-{spot.letter.name}\" fill=\"{inks[index]}\" d=\"{outlines(shown.ink(index))}\"/>\n"
+      "<path class=\"initial-{spot.letter.name}\" fill=\"{colors.letters[index]}\" d=\"{outlines(shown.ink(index))}\"/>\n"
     )
   }
 
-  "<g id=\"monogram-{number}\">\n{border(shown.frame)}\n{letters}</g>"
+  "<g id=\"monogram-{number}\">\n{border(shown.frame, colors.border())}\n{letters}</g>"
 }
 
 fn outlines(pieces: [Polygon]) -> Text {
@@ -78,19 +75,20 @@ const inner_rule = 1.05
 const outer_rule = 1.17
 const bead_count = 64
 
-fn border(frame: Frame) -> Html {
+fn border(frame: Frame, color: Color) -> Html {
   beads: List<Html> = bead_places(frame).map(place => {
     "<circle cx=\"{place.x.to_fixed(2)}\" cy=\"{place.y.to_fixed(2)}\" r=\"1.5\"/>"
   })
 
-  "<g fill=\"{frame_ink}\">{rule(frame, inner_rule, 0.6)}{rule(frame, outer_rule, 1.8)}{beads}</g>"
+  "<g fill=\"{color}\">{rule(frame, inner_rule, 0.6, color)}{rule(frame, outer_rule, 1.8, color)}{beads}</g>"
 }
 
-fn rule(frame: Frame, scale: F64, width: F64) -> Html {
+fn rule(frame: Frame, scale: F64, width: F64, color: Color) -> Html {
   (x, y) = ((frame.half_width * scale).to_fixed(2), (frame.half_height * scale).to_fixed(2))
   match frame {
-    :round | :oval => "<ellipse rx=\"{x}\" ry=\"{y}\" fill=\"none\" stroke=\"{frame_ink}\" stroke-width=\"{width}\"/>"
-    :diamond => "<polygon points=\"{x},0 0,{y} -{x},0 0,-{y}\" fill=\"none\" stroke=\"{frame_ink}\" stroke-width=\"{width}\"/>"
+    :round | :oval =>
+      "<ellipse rx=\"{x}\" ry=\"{y}\" fill=\"none\" stroke=\"{color}\" stroke-width=\"{width}\"/>"
+    :diamond => "<polygon points=\"{x},0 0,{y} -{x},0 0,-{y}\" fill=\"none\" stroke=\"{color}\" stroke-width=\"{width}\"/>"
   }
 }
 

@@ -41,6 +41,13 @@ test "the initials are navy, gold and wine red, in that order" {
   expect drawn.map(initial => initial.color) == ["#1f3354", "#b08a3c", "#8a2f42"]
 }
 
+test "the initials have the inks that were chosen, and the border has the first" {
+  made = search.first_design([:j, :q, :a], each(Frame.all)) else panic("they can be woven")
+  drawn = monograms_on(svg([made], Palette.read("#2f4f3e,#C9A227,#5b2a4e", 3)))[0]
+  expect drawn.initials.map(initial => initial.color) == ["#2f4f3e", "#C9A227", "#5b2a4e"]
+  expect drawn.border_colors == ["#2f4f3e", "#2f4f3e", "#2f4f3e"]
+}
+
 test "the border has the frame's shape, and the letters and beads keep to their sides of it" {
   (frame, shape) =
     each((Frame.round, "circle"), (Frame.oval, "wide oval"), (Frame.diamond, "diamond"))

@@ -8,6 +8,8 @@ pub data Monogram {
   id: Text,
   rules: List<Rule>,
   beads: List<Point>,
+  // Those of its rules, and then that of its beads.
+  border_colors: List<Text>,
   initials: List<Initial>,
   caption: Text,
 }
@@ -62,6 +64,9 @@ pub fn monograms_on(page: Str) -> List<Monogram> {
       id: attribute(tags(cell, "g")[0], "id"),
       rules: tags(cell, "ellipse").map(read_ellipse) + tags(cell, "polygon").map(read_diamond),
       beads: tags(cell, "circle").map(tag => point(number(tag, "cx"), -number(tag, "cy"))),
+      border_colors: (tags(cell, "ellipse") + tags(cell, "polygon")).map(
+        tag => attribute(tag, "stroke")
+      ) + [attribute(tags(cell, "g")[1], "fill")],
       initials: tags(cell, "path").map(read_initial),
       caption: tags(cell, "text")[0].cut('>').1 else panic("a tag is closed"),
     }
