@@ -1,9 +1,9 @@
 // Lays designs out as an SVG proof sheet.
 import markup
-import math { tau }
+import ./border { Border, Rule }
 import ./design { Design }
 import ./frame { Frame }
-import ./geometry { Point, Polygon, point }
+import ./geometry { Point, Polygon }
 import ./palette { Color, Palette }
 
 const most_columns = 3
@@ -48,7 +48,7 @@ pub fn svg(designs: [Design], colors: Palette = Palette.standard()) -> Text {
 
 // Half of a cell, for this half of a frame's room. It leaves space for the border, and around it.
 fn half_cell(half_room: F64) -> Int {
-  (half_room * outer_rule + 20.0).to_int() else panic("a frame's size is finite")
+  (half_room * border.outer_scale + 20.0).to_int() else panic("a frame's size is finite")
 }
 
 // A group that can be lifted out of the sheet as it is, with one path for each initial.
@@ -60,7 +60,7 @@ fn monogram(shown: Design, number: Int, colors: Palette) -> Html {
     )
   }
 
-  "<g id=\"monogram-{number}\">\n{border(shown.frame, colors.border())}\n{letters}</g>"
+  "<g id=\"monogram-{number}\">\n{drawn_border(Border(shown.frame), colors.border())}\n{letters}</g>"
 }
 
 fn outlines(pieces: [Polygon]) -> Text {
@@ -70,37 +70,24 @@ fn outlines(pieces: [Polygon]) -> Text {
 // SVG's y points down.
 fn coordinates(place: Point) -> Text { "{place.x.to_fixed(2)},{(-place.y).to_fixed(2)}" }
 
-// The border is two rules with a string of beads between them. These are multiples of the room.
-const inner_rule = 1.05
-const outer_rule = 1.17
-const bead_count = 64
-
-fn border(frame: Frame, color: Color) -> Html {
-  beads: List<Html> = bead_places(frame).map(place => {
-    "<circle cx=\"{place.x.to_fixed(2)}\" cy=\"{place.y.to_fixed(2)}\" r=\"1.5\"/>"
-  })
-
-  "<g fill=\"{color}\">{rule(frame, inner_rule, 0.6, color)}{rule(frame, outer_rule, 1.8, color)}{beads}</g>"
-}
-
-fn rule(frame: Frame, scale: F64, width: F64, color: Color) -> Html {
-  (x, y) = ((frame.half_width * scale).to_fixed(2), (frame.half_height * scale).to_fixed(2))
-  match frame {
-    :round | :oval =>
-      "<ellipse rx=\"{x}\" ry=\"{y}\" fill=\"none\" stroke=\"{color}\" stroke-width=\"{width}\"/>"
-    :diamond => "<polygon points=\"{x},0 0,{y} -{x},0 0,-{y}\" fill=\"none\" stroke=\"{color}\" stroke-width=\"{width}\"/>"
-  }
-}
-
-fn bead_places(frame: Frame) -> List<Point> {
-  List.filled_by(bead_count, index => {
-    turn = tau * F64(index) / F64(bead_count)
-    unit = match frame {
-      :round | :oval => point(turn.cos(), turn.sin())
-      // These are triangle waves, which go along a diamond as cos and sin go around a circle.
-      :diamond => point(turn.cos().asin(), turn.sin().asin()) * (4.0 / tau)
+fn drawn_border(drawn: Border, color: Color) -> Html {
+  var beads = List<Html>()
+  if drawn.bead_radius is some(radius) {
+    for place in border.bead_places(drawn.frame) {
+      beads.push(
+        "<circle cx=\"{place.x.to_fixed(2)}\" cy=\"{place.y.to_fixed(2)}\" r=\"{radius}\"/>"
+      )
     }
+  }
 
-    unit * frame.half_size() * ((inner_rule + outer_rule) / 2.0 - 0.003)
-  })
+  rules = [drawn.inner, drawn.outer].map(rule => drawn_rule(rule, drawn.frame, color))
+  "<g fill=\"{color}\">{rules}{beads}</g>"
+}
+
+fn drawn_rule(rule: Rule, frame: Frame, color: Color) -> Html {
+  (x, y) = (rule.half.x.to_fixed(2), rule.half.y.to_fixed(2))
+  match frame {
+    :round | :oval => "<ellipse rx=\"{x}\" ry=\"{y}\" fill=\"none\" stroke=\"{color}\" stroke-width=\"{rule.width}\"/>"
+    :diamond => "<polygon points=\"{x},0 0,{y} -{x},0 0,-{y}\" fill=\"none\" stroke=\"{color}\" stroke-width=\"{rule.width}\"/>"
+  }
 }

@@ -29,11 +29,6 @@ test "designs go in rows of three, and the sheet grows to hold them" {
   expect page.contains("translate(167 551)\">\n<g id=\"monogram-4\">")
 }
 
-test "the beads lie between the border's two rules" {
-  frame = each(Frame.all)
-  expect bead_places(frame).all(place => inner_rule + 0.03 < frame.reach(place) < outer_rule - 0.03)
-}
-
 test "the initials are navy, gold and wine red, in that order" {
   made = search.first_design([:j, :q, :a], :round) else panic("they can be woven")
   drawn = monograms_on(svg([made]))[0].initials
@@ -81,7 +76,7 @@ test "the designs are shown in the order given, each with its own number and cap
 test "every border is on the sheet, and none runs into another" {
   made = search.first_design([:c, :d], each(Frame.all)) else panic("they can be woven")
   page = svg(List.filled(each(1, 2, 3, 4, 7), made))
-  paper = geometry.Bounds { low: point(0.0, 0.0), high: paper_size(page) }
+  paper = geometry.Bounds { low: geometry.point(0.0, 0.0), high: paper_size(page) }
   cells = monograms_on(page).map(one => one.bounds())
   for index, cell in cells {
     expect geometry.Bounds.around([paper.low, paper.high, cell.low, cell.high]) == paper

@@ -1,0 +1,101 @@
+// The border around a design: two rules, with a string of beads between them.
+import math { tau }
+import ./frame { Frame }
+import ./geometry { Point, point }
+
+// `half` is the half width and half height of the line that it follows.
+pub data Rule { half: Point, width: F64 }
+
+pub type Border {
+  pub readonly frame: Frame,
+  pub readonly inner: Rule,
+  pub readonly outer: Rule,
+  // It's none if the beads are left out.
+  pub readonly bead_radius: F64?,
+}
+
+// These are multiples of the frame's room.
+const inner_scale = 1.05
+pub const outer_scale = 1.17
+const bead_scale = (inner_scale + outer_scale) / 2.0 - 0.003
+
+const inner_width = 0.6
+const outer_width = 1.8
+const bead_width = 3.0
+const bead_count = 64
+
+// Returns the border, with any part that's finer than `finest` thickened. Its outside stays where
+// it was. The rules may then be too close to each other, which `holds` tells.
+pub fn Border.new(frame: Frame, finest: F64 = 0.0) -> Border {
+  claim result.frame == frame
+
+  // The outer rule moves in by whole hundredths, since that's how its place is written.
+  inset =
+    ((at_least(outer_width, finest) - outer_width) / 2.0 * miter(frame) * 100.0).ceil() / 100.0
+  beaded = Border {
+    frame,
+    inner: Rule { half: frame.half_size() * inner_scale, width: at_least(inner_width, finest) },
+    outer: Rule {
+      half: frame.half_size() * outer_scale - point(inset, inset),
+      width: ((outer_width + 2.0 * inset / miter(frame)) * 1000.0).round() / 1000.0,
+    },
+    bead_radius: at_least(bead_width, finest) / 2.0,
+  }
+
+  if beaded.holds(finest) { beaded } else { Border { ..beaded, bead_radius: none } }
+}
+
+// A width that's too fine becomes the next thousandth above the finest.
+fn at_least(width: F64, finest: F64) -> F64 {
+  if width >= finest { width } else { ((finest * 1000.0).floor() + 1.0) / 1000.0 }
+}
+
+// How far a rule's tips move when its sides move by 1. A diamond's corners are square.
+fn miter(frame: Frame) -> F64 {
+  match frame {
+    :round | :oval => 1.0
+    :diamond => F64(2).sqrt()
+  }
+}
+
+// Half of the width and the height across the outside of a frame's border.
+pub fn half_extent(frame: Frame) -> Point {
+  overhang = outer_width / 2.0 * miter(frame)
+  exact = frame.half_size() * outer_scale + point(overhang, overhang)
+  point((exact.x * 10_000.0).round(), (exact.y * 10_000.0).round()) / 10_000.0
+}
+
+// Whether none of its rules and beads, nor the paper between them, is finer than `finest`. The
+// beads are always further from each other than from the rules.
+pub fn Border.holds(self, finest: F64) -> Bool {
+  if not (@inner.width >= finest and @outer.width >= finest) { return false }
+
+  inside = @depth(@inner.half) + @inner.width / 2.0
+  outside = @depth(@outer.half) - @outer.width / 2.0
+  radius = @bead_radius else return outside - inside >= finest
+
+  beads = @depth(@frame.half_size() * bead_scale)
+  paper = min(beads - radius - inside, outside - beads - radius)
+  2.0 * radius >= finest and paper >= finest + geometry.rounding
+}
+
+// There's at least this much paper between the inner rule and a place inside it.
+pub fn Border.paper_around(self, place: Point) -> F64 {
+  @depth(@inner.half) - @depth(@frame.half_size() * @frame.reach(place)) - @inner.width / 2.0
+}
+
+// How near a line of the frame's shape comes to the center. Two such lines are closest there too.
+fn Border.depth(self, half: Point) -> F64 { min(half.x, half.y) / miter(@frame) }
+
+pub fn bead_places(frame: Frame) -> List<Point> {
+  List.filled_by(bead_count, index => {
+    turn = tau * F64(index) / F64(bead_count)
+    unit = match frame {
+      :round | :oval => point(turn.cos(), turn.sin())
+      // These are triangle waves, which go along a diamond as cos and sin go around a circle.
+      :diamond => point(turn.cos().asin(), turn.sin().asin()) * (4.0 / tau)
+    }
+
+    unit * frame.half_size() * bead_scale
+  })
+}
