@@ -113,7 +113,9 @@ pub fn Design.new(proposed: Placement, frame: Frame) -> Design {
 
 // The shapes to fill for one of the letters.
 pub fn Design.ink(self, letter: Size) -> List<Polygon> {
-  gaps.pieces(letter, @glyphs, @weave, @placement.pen)
+  gaps.pieces(letter, @glyphs, @weave, @placement.pen) catch _ {
+    panic("gaps that aren't widened have room")
+  }
 }
 
 // A sheet rounds to hundredths, so stems that are any closer than this might be drawn in line.

@@ -46,3 +46,62 @@ test "a stroke that's never crossed is left as it was" {
   expect apart.outline.corners.all(corner => ink[2].distance_to(corner) < 1e-9)
   expect ink[2].corners.all(corner => apart.outline.distance_to(corner) < 1e-9)
 }
+
+fn cut_to(glyphs: [Glyph], least: F64) -> List<List<Polygon>> {
+  woven = Weave(crossings.find(glyphs, pen), 2)
+  [pieces(0, glyphs, woven, pen, least), pieces(1, glyphs, woven, pen, least)]
+}
+
+fn paper_between(inks: [List<Polygon>]) -> F64 {
+  edges = inks.map(ink => ink.flat_map(piece => piece.edges()))
+  geometry.least_distance(edges[0], edges[1])
+}
+
+test "a gap that's wide enough is left as it was, and a narrow one is cut just wide enough" {
+  glyphs = arch_and(
+    each(bar(-90, 90, 0, :square, :square), stem((-90, -30), (90, 10), 1, :joined, :joined))
+  )
+  expect cut_to(glyphs, 1.8) == cut_to(glyphs, 0.0)
+
+  least = each(1.9, 2.5, 3.2)
+  expect least <= paper_between(cut_to(glyphs, least)) < least + 0.005
+}
+
+test "a gap may go beyond its crossing's zone, where nothing is in the way" {
+  expect 6.0 <= paper_between(cut_to(arch_and(bar(-90, 90, 0, :square, :square)), 6.0)) < 6.005
+}
+
+test "a piece is as long as the shortest way across it, even if its ends aren't parallel" {
+  // This stem's level foot reaches to within 12 of the arch, though its middle is far away.
+  glyphs = arch_and(stem((-90, -30), (90, 10), 1, :joined, :joined))
+  foot = glyphs[1].ribbons[0].rungs[0].right
+  expect glyphs[0].ribbons[0].outline.distance_to(foot) < 12.0
+  expect cut_to(glyphs, 6.0) fails NoRoom { .. }
+}
+
+// An upright that goes under a bar at y = 0, and over one at y = `above`.
+fn ladder(upright: stroke.Stroke, above: F64) -> List<Glyph> {
+  bars = [bar(-50, 50, 0, :square, :square).identifying(), bar(-50, 50, above, :square, :square)]
+  [Glyph { ribbons: [Ribbon(upright, pen)] }, Glyph { ribbons: bars.map(one => Ribbon(one, pen)) }]
+}
+
+test "a wider gap stops short of a serif, a feature and the next crossing" {
+  // In each of these, there's 5 from the edge of the lower bar to what's in the way.
+  glyphs = each(
+    ladder(stem((0, -13), (0, 90), 1, :serif, :serif), 50),
+    ladder(stem((0, -50), (0, 50), 1, :joined, :joined).identifying(0.1, 0.434), 30),
+    ladder(stem((0, -50), (0, 90), 1, :serif, :serif), 12.95),
+  )
+  expect paper_between(cut_to(glyphs, 4.95)) >= 4.95
+  expect cut_to(glyphs, 5.05) fails NoRoom { .. }
+}
+
+test "wider gaps can't leave too short a piece between them, or at a stroke's end" {
+  // There's 13.8 between the two bars that the upright goes under, or from the lower to its foot.
+  (foot, second) = each((-50.0, 17.0), (-15.4, 60.0))
+  var glyphs = ladder(stem((0, foot), (0, 120), 1, :joined, :joined), 90)
+  glyphs[1].ribbons.push(Ribbon(bar(-50, 50, second, :square, :square).identifying(), pen))
+  longest = if second == 17.0 { 4.6 } else { 6.9 }
+  expect paper_between(cut_to(glyphs, longest - 0.05)) >= longest - 0.05
+  expect cut_to(glyphs, longest + 0.05) fails NoRoom { .. }
+}

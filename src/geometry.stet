@@ -94,6 +94,26 @@ pub fn Segment.bridge_to(self, other: Segment) -> Segment {
 
 pub fn Segment.length(self) -> F64 { distance(@start, @end) }
 
+// The segments that join these points, in order.
+pub fn chain(points: [Point]) -> List<Segment> {
+  require not points.is_empty()
+
+  List.filled_by(points.size - 1, index => Segment { start: points[index], end: points[index + 1] })
+}
+
+// The shortest way from any of these segments to any of those.
+pub fn least_distance(these: [Segment], those: [Segment]) -> F64 {
+  var least = F64.infinity()
+  for one in these {
+    for other in those {
+      if not one.bounds().is_near(other.bounds(), least) { continue }
+      least = min(least, one.bridge_to(other).length())
+    }
+  }
+
+  least
+}
+
 // A closed shape, whose last corner leads back to its first.
 pub data Polygon { corners: List<Point> }
 
@@ -101,6 +121,8 @@ pub fn Polygon.edge(self, index: Size) -> Segment {
   next = if index + 1 == @corners.size { 0 } else { index + 1 }
   Segment { start: @corners[index], end: @corners[next] }
 }
+
+pub fn Polygon.edges(self) -> List<Segment> { List.filled_by(@corners.size, index => @edge(index)) }
 
 // Follows the nonzero rule, as SVG does when it fills a shape.
 pub fn Polygon.contains(self, target: Point) -> Bool {

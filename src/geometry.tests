@@ -35,3 +35,9 @@ test "the distance to a polygon is 0 inside it" {
   expect square.distance_to(point(-1.0, 1.0)) == 1.0
   expect square.distance_to(point(5.0, 6.0)) == 5.0
 }
+
+test "the least distance between two chains is that of their closest segments" {
+  floor = chain([point(0.0, 0.0), point(4.0, 0.0), point(9.0, 0.0)])
+  expect least_distance(floor, chain([point(0.0, 5.0), point(6.0, 2.0), point(9.0, 5.0)])) == 2.0
+  expect least_distance(floor, [segment(1.0, -1.0, 1.0, 1.0)]) == 0.0
+}
