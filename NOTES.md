@@ -53,7 +53,7 @@ None.
 - A piece's length is the shortest way from one of its ends to the other.
 - Only a side of a gap that's too narrow is cut back. It stops short of a feature, a serif, a joint,
   and the room that's kept for the next crossing on its stroke, whether that goes over or under.
-- The inner rule is thickened evenly on both sides, and the outer one only inward. Beads never move,
-  and are all kept or all left out.
+- The outer rule is thickened inward. The inner one is thickened evenly, or further outward if it would
+  come too near a letter. Beads never move, and are all kept or all left out.
 - The letters are drawn to a hundredth of a unit, so their strokes and gaps need 0.015 units to spare.
   That's 0.002 mm at a size of 25 mm.

@@ -1,7 +1,7 @@
 // The border around a design: two rules, with a string of beads between them.
 import math { tau }
 import ./frame { Frame }
-import ./geometry { Point, point }
+import ./geometry { Point, point, rounding }
 
 // `half` is the half width and half height of the line that it follows.
 pub data Rule { half: Point, width: F64 }
@@ -25,19 +25,20 @@ const bead_width = 3.0
 const bead_count = 64
 
 // Returns the border, with any part that's finer than `finest` thickened. Its outside stays where
-// it was. The rules may then be too close to each other, which `holds` tells.
-pub fn Border.new(frame: Frame, finest: F64 = 0.0) -> Border {
+// it was, and it keeps clear of letters that have this `reach` in the frame. The rules may then be
+// too close to each other, which `holds` tells.
+pub fn Border.new(frame: Frame, finest: F64 = 0.0, reach: F64 = 0.0) -> Border {
   claim result.frame == frame
 
-  // The outer rule moves in by whole hundredths, since that's how its place is written.
-  inset =
-    ((at_least(outer_width, finest) - outer_width) / 2.0 * miter(frame) * 100.0).ceil() / 100.0
+  even = Rule { half: frame.half_size() * inner_scale, width: at_least(inner_width, finest) }
+  outward = shift(max(finest + rounding - paper_inside(even, reach, frame), 0.0), frame)
+  inward = shift((at_least(outer_width, finest) - outer_width) / 2.0, frame)
   beaded = Border {
     frame,
-    inner: Rule { half: frame.half_size() * inner_scale, width: at_least(inner_width, finest) },
+    inner: Rule { ..even, half: even.half + outward },
     outer: Rule {
-      half: frame.half_size() * outer_scale - point(inset, inset),
-      width: ((outer_width + 2.0 * inset / miter(frame)) * 1000.0).round() / 1000.0,
+      half: frame.half_size() * outer_scale - inward,
+      width: ((outer_width + 2.0 * inward.x / miter(frame)) * 1000.0).round() / 1000.0,
     },
     bead_radius: at_least(bead_width, finest) / 2.0,
   }
@@ -48,6 +49,11 @@ pub fn Border.new(frame: Frame, finest: F64 = 0.0) -> Border {
 // A width that's too fine becomes the next thousandth above the finest.
 fn at_least(width: F64, finest: F64) -> F64 {
   if width >= finest { width } else { ((finest * 1000.0).floor() + 1.0) / 1000.0 }
+}
+
+// What moves a rule's sides by at least this far. Its place is written in whole hundredths.
+fn shift(sideways: F64, frame: Frame) -> Point {
+  point(1.0, 1.0) * ((sideways * miter(frame) * 100.0).ceil() / 100.0)
 }
 
 // How far a rule's tips move when its sides move by 1. A diamond's corners are square.
@@ -70,22 +76,26 @@ pub fn half_extent(frame: Frame) -> Point {
 pub fn Border.holds(self, finest: F64) -> Bool {
   if not (@inner.width >= finest and @outer.width >= finest) { return false }
 
-  inside = @depth(@inner.half) + @inner.width / 2.0
-  outside = @depth(@outer.half) - @outer.width / 2.0
+  inside = depth(@inner.half, @frame) + @inner.width / 2.0
+  outside = depth(@outer.half, @frame) - @outer.width / 2.0
   radius = @bead_radius else return outside - inside >= finest
 
-  beads = @depth(@frame.half_size() * bead_scale)
+  beads = depth(@frame.half_size() * bead_scale, @frame)
   paper = min(beads - radius - inside, outside - beads - radius)
-  2.0 * radius >= finest and paper >= finest + geometry.rounding
+  2.0 * radius >= finest and paper >= finest + rounding
 }
 
 // There's at least this much paper between the inner rule and a place inside it.
 pub fn Border.paper_around(self, place: Point) -> F64 {
-  @depth(@inner.half) - @depth(@frame.half_size() * @frame.reach(place)) - @inner.width / 2.0
+  paper_inside(@inner, @frame.reach(place), @frame)
+}
+
+fn paper_inside(rule: Rule, reach: F64, frame: Frame) -> F64 {
+  depth(rule.half, frame) - rule.width / 2.0 - depth(frame.half_size() * reach, frame)
 }
 
 // How near a line of the frame's shape comes to the center. Two such lines are closest there too.
-fn Border.depth(self, half: Point) -> F64 { min(half.x, half.y) / miter(@frame) }
+fn depth(half: Point, frame: Frame) -> F64 { min(half.x, half.y) / miter(frame) }
 
 pub fn bead_places(frame: Frame) -> List<Point> {
   List.filled_by(bead_count, index => {

@@ -31,3 +31,11 @@ test "the beads are left out once they have no room, and later the rules have no
   expect Border(frame, for_rules - 0.02).holds(for_rules - 0.02)
   expect not Border(frame, for_rules + 0.01).holds(for_rules + 0.01)
 }
+
+test "the inner rule is thickened outward, as far as it has to be to keep clear of the letters" {
+  frame = each(Frame.all)
+  expect Border(frame, 3.9, reach: 0.9).inner.half == Border(frame).inner.half
+
+  tight = Border(frame, 3.9, reach: 1.0)
+  expect 3.9 <= tight.paper_around(point(0.0, frame.half_height)) < 3.93 and tight.holds(3.9)
+}

@@ -71,6 +71,20 @@ pub fn Ribbon.length(self) -> F64 { @rungs[@rungs.size - 1].along }
 
 pub fn Ribbon.rung(self, along: F64) -> Rung { rung_at(@rungs, along) }
 
+// The least distance from one edge to the other. A drop narrows to nothing at its tip, so this
+// leaves out the links that are wholly outside the body.
+pub fn Ribbon.thickness(self) -> F64 {
+  var lefts = List<Segment>(), rights = List<Segment>()
+  for next in 1..@rungs.size {
+    (from, to) = (@rungs[next - 1], @rungs[next])
+    if to.along <= @body.from or from.along >= @body.to { continue }
+    lefts.push(Segment { start: from.left, end: to.left })
+    rights.push(Segment { start: from.right, end: to.right })
+  }
+
+  geometry.least_distance(lefts, rights)
+}
+
 // The piece of the center line that leads from this rung to the next.
 pub fn Ribbon.link(self, index: Size) -> Segment {
   Segment { start: @rungs[index].center, end: @rungs[index + 1].center }

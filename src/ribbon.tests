@@ -35,3 +35,11 @@ test "a feature is measured along the stroke" {
   ribbon = Ribbon(stroke.bar(0.0, 80.0, 0.0, :joined, :joined).identifying(0.25, 0.5), pen)
   expect ribbon.feature == Span { from: 20.0, to: 40.0 }
 }
+
+test "a stroke's thickness is taken square across it, and leaves out its ends" {
+  end = each(End.serif, End.drop, End.square)
+  expect is_close(Ribbon(stroke.bar(0.0, 80.0, 0.0, end, end), pen).thickness(), pen.hairline())
+
+  leaning = stroke.stem((0.0, 0.0), (90.0, 100.0), 1.0, :joined, :joined)
+  expect is_close(Ribbon(leaning, pen).thickness(), pen.width(1.0))
+}

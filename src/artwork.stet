@@ -1,0 +1,79 @@
+// A design as it's drawn, with the repairs that it needs to print. `finest` is the finest line or
+// gap that the press can hold, in the frame's units.
+import ./border { Border }
+import ./design { Design }
+import ./gaps
+import ./geometry { Polygon, rounding }
+
+pub type Artwork {
+  pub readonly design: Design,
+  pub readonly border: Border,
+  // The shapes to fill for each letter.
+  pub readonly inks: List<List<Polygon>>,
+}
+
+pub fn Artwork.plain(design: Design) -> Artwork {
+  inks = List.filled_by(design.glyphs.size, letter => design.ink(letter))
+  Artwork { design, border: Border(design.frame), inks }
+}
+
+// Returns none if the repairs aren't enough.
+pub fn Artwork.repaired(design: Design, finest: F64) -> Artwork? {
+  limit = coarsest_press(design)
+  if not (finest <= limit) { return none }
+
+  // Now and then a gap's corner is too near some other ink, and only a wider cut takes it away.
+  var cut = finest
+  while cut < limit {
+    if attempt(design, finest, cut) is some(made) { return made }
+    cut += step
+  }
+
+  attempt(design, finest, limit) else panic("what prints on a coarser press prints on this one")
+}
+
+// The largest `finest` that a design can be repaired for. This alone decides whether it prints, so
+// one that prints at some size prints at every larger one.
+pub fn coarsest_press(design: Design) -> F64 {
+  var finest = thinnest_stroke(design) - rounding
+  while attempt(design, finest, finest) is none { finest -= step }
+  finest
+}
+
+// There's no use in trying widths that are closer together than a sheet can show.
+const step = 0.01
+
+// Thickens the border to `finest`, widens the gaps to `cut`, and sees whether that's enough.
+fn attempt(design: Design, finest: F64, cut: F64) -> Artwork? {
+  inks = List.filled_by(design.glyphs.size, letter => {
+    gaps.pieces(letter, design.glyphs, design.weave, design.placement.pen, cut + rounding)
+  }) catch _ {
+    return none
+  }
+
+  made = Artwork { design, border: Border(design.frame, finest, reach_of(design)), inks }
+  if made.holds(finest) { made } else { none }
+}
+
+// Whether no stroke, no part of the border and no paper between those is finer than `finest`.
+pub fn Artwork.holds(self, finest: F64) -> Bool {
+  edges = @inks.map(ink => ink.flat_map(piece => piece.edges()))
+  var least = thinnest_stroke(@design)
+  for letter, own in edges {
+    for other in edges[..letter] { least = min(least, geometry.least_distance(own, other)) }
+    for edge in own { least = min(least, @border.paper_around(edge.start)) }
+  }
+
+  least - rounding >= finest and @border.holds(finest)
+}
+
+fn thinnest_stroke(design: Design) -> F64 {
+  design.glyphs.flat_map(glyph => glyph.ribbons.map(inked => inked.thickness())).min()
+    else panic("letters have strokes")
+}
+
+// It goes by the uncut letters, so the border doesn't depend on the gaps.
+fn reach_of(design: Design) -> F64 {
+  corners = design.glyphs.flat_map(glyph => glyph.ribbons.flat_map(inked => inked.outline.corners))
+  corners.map(corner => design.frame.reach(corner)).max() else panic("letters have strokes")
+}
