@@ -1,5 +1,5 @@
-// Inspects all the designs that a user could get for any pair of initials, in every frame. It takes
-// about a quarter of an hour.
+// Inspects all the designs that a user could get for any pair of initials, in every frame. The
+// best dozen are inspected with their repairs too. It takes about half an hour.
 import /src/alphabet { Letter }
 import /src/frame { Frame }
 import /src/search
@@ -10,7 +10,9 @@ fn main() -> u8 {
   for frame in Frame.all {
     for first in Letter.all {
       for second in Letter.all {
-        survey.inspect(search.best_designs([first, second], frame), [first, second], frame)
+        designs = search.best_designs([first, second], frame)
+        survey.inspect(designs, [first, second], frame)
+        survey.inspect_repairs(designs.first_items(12), [first, second], frame)
       }
     }
   }

@@ -1,5 +1,6 @@
 // Inspects all the designs that a user could get for a sample of triples, which has every letter in
-// every position three times in each frame. It takes about five minutes.
+// every position three times in each frame. The best dozen are inspected with their repairs too.
+// It takes about five minutes.
 import random
 import /src/alphabet { Letter }
 import /src/frame { Frame }
@@ -22,7 +23,9 @@ fn main() -> u8 {
       thirds = shuffled_alphabet(edit rng)
       for index, first in Letter.all {
         initials: Initials = [first, seconds[index], thirds[index]]
-        survey.inspect(search.best_designs(initials, frame), initials, frame)
+        designs = search.best_designs(initials, frame)
+        survey.inspect(designs, initials, frame)
+        survey.inspect_repairs(designs.first_items(12), initials, frame)
       }
     }
   }

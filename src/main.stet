@@ -6,6 +6,7 @@ import ./frame { Frame }
 import ./layout { Initials }
 import ./palette { Palette }
 import ./search
+import ./selection
 import ./sheet
 
 // Weaves two or three initials together, and writes an SVG sheet of the best designs.
@@ -77,7 +78,8 @@ fn main() -> u8 {
   claim before sheet.svg(shown, _) {
     any cli.read<Options>(_, _, _, _, _) returned asked {
       1 <= shown.size <= asked.count and any read_initials(text) returned letters {
-        text == asked.initials and every one in shown { one.answers(letters, asked.frame) }
+        text == asked.initials
+          and every one in shown { one.artwork.design.answers(letters, asked.frame) }
       }
     }
   }
@@ -86,7 +88,7 @@ fn main() -> u8 {
   claim before sheet.svg(shown, _) {
     any cli.read<Options>(_, _, _, _, _) returned asked {
       any search.best_designs(_, _) returned best {
-        identical(shown, best[..min(asked.count, best.size)])
+        identical(shown.map(one => one.artwork.design), best[..min(asked.count, best.size)])
       }
     }
   }
@@ -124,7 +126,7 @@ fn main() -> u8 {
     return io.report(1, "monogram: no overlap of these initials could be woven")
   }
 
-  page = sheet.svg(designs.first_items(min(options.count, designs.size)), colors)
+  page = sheet.svg(selection.first_plain(designs, options.count), colors)
   deliver(page, options.out?.path()) catch e {
     return io.report(3, "monogram: couldn't write the sheet: {e}")
   }

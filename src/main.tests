@@ -19,7 +19,7 @@ test "it prints six designs in round frames, unless it's told otherwise" with sc
   set_time_limit(120s)
   with_tool(() => {
     best = search.best_designs([:c, :o], :round)
-    expect run_command("CO") == CommandResult { stdout: sheet.svg(best[..6]) }
+    expect run_command("CO") == CommandResult { stdout: sheet.svg(selection.first_plain(best, 6)) }
   })
 }
 
@@ -28,7 +28,7 @@ test "it saves as many designs as were asked for, in the frame that was chosen" 
   with_tool(() => {
     best = search.best_designs([:h, :t], :diamond)
     expect run_command("ht --frame diamond --count 2 --out ht.svg") == CommandResult {}
-    expect read_file("ht.svg") == sheet.svg(best[..2])
+    expect read_file("ht.svg") == sheet.svg(selection.first_plain(best, 2))
   })
 }
 

@@ -1,7 +1,7 @@
 // Lays designs out as an SVG proof sheet.
 import markup
+import ./artwork { Artwork }
 import ./border { Border, Rule }
-import ./design { Design }
 import ./frame { Frame }
 import ./geometry { Point, Polygon }
 import ./palette { Color, Palette }
@@ -11,10 +11,13 @@ const margin = 30
 const heading_height = 70
 const caption_height = 40
 
-pub fn svg(designs: [Design], colors: Palette = Palette.standard()) -> Text {
+// A design keeps its number, whichever others are shown with it.
+pub data Numbered { number: Int, artwork: Artwork }
+
+pub fn svg(designs: [Numbered], colors: Palette = Palette.standard()) -> Text {
   require not designs.is_empty()
 
-  frame = designs[0].frame
+  frame = designs[0].artwork.design.frame
   (half_width, half_height) = (half_cell(frame.half_width), half_cell(frame.half_height))
   (cell_width, cell_height) = (2 * half_width, 2 * half_height + caption_height)
   columns = min(designs.size, most_columns)
@@ -27,14 +30,14 @@ pub fn svg(designs: [Design], colors: Palette = Palette.standard()) -> Text {
     y = margin + heading_height + index / columns * cell_height + half_height
     cells.push("""
       <g transform="translate({x} {y})">
-      {monogram(shown, index + 1, colors)}
-      <text y="{half_height + 10}" font-size="13" font-style="italic">No. {index + 1}, with {shown.weave.crossings.size} crossings</text>
+      {monogram(shown, colors)}
+      <text y="{half_height + 10}" font-size="13" font-style="italic">No. {shown.number}, with {shown.artwork.design.weave.crossings.size} crossings</text>
       </g>
 
       """)
   }
 
-  title = designs[0].placement.spots.map(spot => spot.letter.capital()).join(" · ")
+  title = designs[0].artwork.design.placement.spots.map(spot => spot.letter.capital()).join(" · ")
   page: Html = """
     <svg xmlns="http://www.w3.org/2000/svg" width="{width}" height="{height}" viewBox="0 0 {width} {height}" font-family="Georgia, serif" text-anchor="middle" fill="#5c5648">
     <title>Monograms for {title}</title>
@@ -52,15 +55,15 @@ fn half_cell(half_room: F64) -> Int {
 }
 
 // A group that can be lifted out of the sheet as it is, with one path for each initial.
-fn monogram(shown: Design, number: Int, colors: Palette) -> Html {
+fn monogram(shown: Numbered, colors: Palette) -> Html {
   var letters = List<Html>()
-  for index, spot in shown.placement.spots {
+  for index, spot in shown.artwork.design.placement.spots {
     letters.push(
-      "<path class=\"initial-{spot.letter.name}\" fill=\"{colors.letters[index]}\" d=\"{outlines(shown.ink(index))}\"/>\n"
+      "<path class=\"initial-{spot.letter.name}\" fill=\"{colors.letters[index]}\" d=\"{outlines(shown.artwork.inks[index])}\"/>\n"
     )
   }
 
-  "<g id=\"monogram-{number}\">\n{drawn_border(Border(shown.frame), colors.border())}\n{letters}</g>"
+  "<g id=\"monogram-{shown.number}\">\n{drawn_border(shown.artwork.border, colors.border())}\n{letters}</g>"
 }
 
 fn outlines(pieces: [Polygon]) -> Text {

@@ -1,10 +1,14 @@
 import ./alphabet { Letter }
+import ./design { Design }
 import ./search
+import ./selection
 import /test/proofreading { monograms_on, paper_size }
+
+fn plain_sheet(designs: [Design]) -> Text { svg(selection.first_plain(designs, designs.size)) }
 
 test "the sheet draws each initial's ink exactly as it was cut" {
   made = search.first_design([:j, :q, :a], each(Frame.all)) else panic("they can be woven")
-  page = svg([made])
+  page = plain_sheet([made])
   expect page.contains("<title>Monograms for J · Q · A</title>")
 
   drawn = monograms_on(page)[0].initials.map(initial => initial.shapes)
@@ -21,9 +25,9 @@ test "the sheet draws each initial's ink exactly as it was cut" {
 
 test "designs go in rows of three, and the sheet grows to hold them" {
   made = search.first_design([:c, :d], :round) else panic("they can be woven")
-  expect svg([made]).contains("viewBox=\"0 0 334 444\"")
+  expect plain_sheet([made]).contains("viewBox=\"0 0 334 444\"")
 
-  page = svg(List.filled(4, made))
+  page = plain_sheet(List.filled(4, made))
   expect page.contains("viewBox=\"0 0 882 758\"")
   expect page.contains("translate(715 237)\">\n<g id=\"monogram-3\">")
   expect page.contains("translate(167 551)\">\n<g id=\"monogram-4\">")
@@ -31,14 +35,16 @@ test "designs go in rows of three, and the sheet grows to hold them" {
 
 test "the initials are navy, gold and wine red, in that order" {
   made = search.first_design([:j, :q, :a], :round) else panic("they can be woven")
-  drawn = monograms_on(svg([made]))[0].initials
+  drawn = monograms_on(plain_sheet([made]))[0].initials
   expect drawn.map(initial => initial.name) == ["j", "q", "a"]
   expect drawn.map(initial => initial.color) == ["#1f3354", "#b08a3c", "#8a2f42"]
 }
 
 test "the initials have the inks that were chosen, and the border has the first" {
   made = search.first_design([:j, :q, :a], each(Frame.all)) else panic("they can be woven")
-  drawn = monograms_on(svg([made], Palette.read("#2f4f3e,#C9A227,#5b2a4e", 3)))[0]
+  drawn = monograms_on(
+    svg(selection.first_plain([made], 1), Palette.read("#2f4f3e,#C9A227,#5b2a4e", 3))
+  )[0]
   expect drawn.initials.map(initial => initial.color) == ["#2f4f3e", "#C9A227", "#5b2a4e"]
   expect drawn.border_colors == ["#2f4f3e", "#2f4f3e", "#2f4f3e"]
 }
@@ -47,7 +53,7 @@ test "the border has the frame's shape, and the letters and beads keep to their 
   (frame, shape) =
     each((Frame.round, "circle"), (Frame.oval, "wide oval"), (Frame.diamond, "diamond"))
   made = search.first_design([:w, :q], frame) else panic("they can be woven")
-  drawn = monograms_on(svg([made]))[0]
+  drawn = monograms_on(plain_sheet([made]))[0]
   expect drawn.rules.map(one => one.shape()) == [shape, shape]
 
   (inner, outer) = (drawn.rules[0], drawn.rules[1])
@@ -65,7 +71,7 @@ test "the designs are shown in the order given, each with its own number and cap
     search.first_design(initials, :oval) else panic("they can be woven")
   })
 
-  drawn = monograms_on(svg(designs))
+  drawn = monograms_on(plain_sheet(designs))
   expect drawn.map(one => one.id) == ["monogram-1", "monogram-2", "monogram-3", "monogram-4"]
   expect drawn.map(one => one.spelling()) == ["cd", "wm", "ox", "ll"]
   for index, made in designs {
@@ -75,7 +81,7 @@ test "the designs are shown in the order given, each with its own number and cap
 
 test "every border is on the sheet, and none runs into another" {
   made = search.first_design([:c, :d], each(Frame.all)) else panic("they can be woven")
-  page = svg(List.filled(each(1, 2, 3, 4, 7), made))
+  page = plain_sheet(List.filled(each(1, 2, 3, 4, 7), made))
   paper = geometry.Bounds { low: geometry.point(0.0, 0.0), high: paper_size(page) }
   cells = monograms_on(page).map(one => one.bounds())
   for index, cell in cells {

@@ -31,7 +31,14 @@ pub type Breach =
 pub type Ink = List<Polygon>
 
 // A design as the stationer gets it, in a form that a test can spoil.
-pub data Print { frame: Frame, placement: Placement, inks: List<Ink>, crossing_count: Size }
+pub data Print {
+  frame: Frame,
+  placement: Placement,
+  inks: List<Ink>,
+  crossing_count: Size,
+  // The finest that its gaps were cut wider for.
+  widened_to: F64 = 0.0,
+}
 
 pub fn Print.of(made: Design) -> Print {
   Print {
@@ -142,7 +149,8 @@ fn Print.stroke_breaches(
     if features.any(feature => feature.has(in_square)) { found.push(:hidden_feature) }
     if not walked.body.has(rung.along) { found.push(:crowded_junction) }
     for place in bare {
-      is_in_gap = uppers.any(upper => upper.outline.distance_to(place) < 1.2 * pen.gap())
+      is_in_gap =
+        uppers.any(upper => upper.outline.distance_to(place) < 1.2 * max(pen.gap(), @widened_to))
       if not is_in_gap { found.push(:missing_ink) }
     }
   }

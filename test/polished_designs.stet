@@ -1,5 +1,6 @@
 // Inspects all the designs that a user could get, with every letter in every frame. Polishing
-// presses a design up against the rules, so these are the likeliest to break one.
+// presses a design up against the rules, so these are the likeliest to break one. The best dozen
+// are inspected with their repairs too.
 import /src/alphabet { Letter }
 import /src/frame { Frame }
 import /src/layout { Initials }
@@ -28,7 +29,9 @@ fn main() -> u8 {
   var survey = Survey.new()
   for frame in Frame.all {
     for initials in requests(frame) {
-      survey.inspect(search.best_designs(initials, frame), initials, frame)
+      designs = search.best_designs(initials, frame)
+      survey.inspect(designs, initials, frame)
+      survey.inspect_repairs(designs.first_items(12), initials, frame)
     }
   }
 

@@ -7,7 +7,9 @@ pub data Monogram {
   center: Point,
   id: Text,
   rules: List<Rule>,
+  rule_widths: List<F64>,
   beads: List<Point>,
+  bead_radii: List<F64>,
   // Those of its rules, and then that of its beads.
   border_colors: List<Text>,
   initials: List<Initial>,
@@ -59,14 +61,16 @@ pub fn paper_size(page: Str) -> Point {
 pub fn monograms_on(page: Str) -> List<Monogram> {
   page.split_text("<g transform=\"translate(").list()[1..].map(cell => {
     center = numbers(cell.cut(')').0)
+    rule_tags = tags(cell, "ellipse") + tags(cell, "polygon")
     Monogram {
       center: point(center[0], center[1]),
       id: attribute(tags(cell, "g")[0], "id"),
       rules: tags(cell, "ellipse").map(read_ellipse) + tags(cell, "polygon").map(read_diamond),
+      rule_widths: rule_tags.map(tag => number(tag, "stroke-width")),
       beads: tags(cell, "circle").map(tag => point(number(tag, "cx"), -number(tag, "cy"))),
-      border_colors: (tags(cell, "ellipse") + tags(cell, "polygon")).map(
-        tag => attribute(tag, "stroke")
-      ) + [attribute(tags(cell, "g")[1], "fill")],
+      bead_radii: tags(cell, "circle").map(tag => number(tag, "r")),
+      border_colors: rule_tags.map(tag => attribute(tag, "stroke"))
+        + [attribute(tags(cell, "g")[1], "fill")],
       initials: tags(cell, "path").map(read_initial),
       caption: tags(cell, "text")[0].cut('>').1 else panic("a tag is closed"),
     }

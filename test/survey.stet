@@ -1,9 +1,11 @@
 // Inspects the designs for many requests, for the scripts here and in slow/.
 import parallel
+import /src/artwork { Artwork }
 import /src/design { Design }
 import /src/frame { Frame }
 import /src/layout { Initials }
 import ./inspection { Print }
+import ./repairs
 
 pub type Survey { inspected: Int, complaints: Int }
 
@@ -11,17 +13,38 @@ pub fn Survey.new() -> Survey { Survey { inspected: 0, complaints: 0 } }
 
 // Logs a complaint if there are no designs, and one for each that breaks a rule.
 pub fn Survey.inspect(edit self, designs: [Design], initials: Initials, frame: Frame) {
+  verdicts = parallel.map(designs, made => {
+    Print.of(made).breaches(initials, frame).map(breach => "{breach.name}")
+  })
+
+  @record(verdicts, initials, frame)
+}
+
+// Does the same for their repairs: at the smallest size that each prints at, and at two larger
+// ones.
+pub fn Survey.inspect_repairs(edit self, designs: [Design], initials: Initials, frame: Frame) {
+  verdicts = parallel.map(designs, made => {
+    limit = artwork.coarsest_press(made)
+    [limit, 0.93 * limit, 0.62 * limit].flat_map(finest => {
+      repaired = Artwork.repaired(made, finest) else panic("it prints at every larger size")
+      repairs.flaws(repaired, finest).map(flaw => "{flaw.name} at {finest}")
+    })
+  })
+
+  @record(verdicts, initials, frame)
+}
+
+fn Survey.record(edit self, verdicts: [List<Text>], initials: Initials, frame: Frame) {
   request = "{initials.map(letter => letter.capital()).join("")}-{frame.name}"
-  if designs.is_empty() {
+  if verdicts.is_empty() {
     Log.line("{request} has no design")
     @complaints += 1
   }
 
-  verdicts = parallel.map(designs, made => Print.of(made).breaches(initials, frame))
   for index, breaches in verdicts {
     @inspected += 1
     if breaches.is_empty() { continue }
-    Log.line("No. {index + 1} of {request}: {breaches.map(breach => breach.name).join(", ")}")
+    Log.line("No. {index + 1} of {request}: {breaches.join(", ")}")
     @complaints += 1
   }
 }
