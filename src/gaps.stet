@@ -30,16 +30,18 @@ pub fn pieces(
       .filter(one => one.under().letter == letter and one.under().stroke == stroke)
       .sorted_by(one => one.under().along)
 
+    others = glyphs[letter].ribbons[..stroke] + glyphs[letter].ribbons[stroke + 1..]
+    joined = others.flat_map(other => other.outline.edges())
     var previous = List.filled(threads.size, 0.0)
     for dive in dives {
       upper = glyphs[dive.over().letter].ribbons[dive.over().stroke]
       gap = threads.map(across => gap_in_thread(lower, across, dive.under(), upper, pen))
       room = room_around(dive.under(), lower, woven)
-      before = cut_back(gap.map(span => span.from), room.from, lower, upper, least)
+      before = cut_back(gap.map(span => span.from), room.from, joined, lower, upper, least)
       if length_between(lower, previous, before) < least { fail NoRoom {} }
 
       all_pieces.push(piece_between(lower, previous, before))
-      previous = cut_back(gap.map(span => span.to), room.to, lower, upper, least)
+      previous = cut_back(gap.map(span => span.to), room.to, joined, lower, upper, least)
     }
 
     tip = List.filled(threads.size, lower.length())
@@ -102,13 +104,23 @@ fn room_around(dive: Pass, lower: Ribbon, woven: Weave) -> Span {
   room
 }
 
-// Moves one side of a gap toward `limit`, until it has `least` of paper.
-fn cut_back(take cut: Cut, limit: F64, lower: Ribbon, upper: Ribbon, least: F64) -> Cut {
+// Moves one side of a gap toward `limit`, until it has `least` of paper. A joint can reach into a
+// stroke's body, so the cut also has to miss the `joined` edges of its letter's other strokes.
+fn cut_back(
+  take cut: Cut,
+  limit: F64,
+  joined: [Segment],
+  lower: Ribbon,
+  upper: Ribbon,
+  least: F64,
+) -> Cut {
   var width = least
   while paper_beside(cut, lower, upper) < least {
     for index, across in threads {
       cut[index] = next_clear(cut[index], limit, lower, across, upper, width)
     }
+
+    if geometry.least_distance(line_of(cut, lower), joined) < geometry.rounding { fail NoRoom {} }
 
     // A cut is straight between its threads, where a curve can bulge toward it.
     width += least - paper_beside(cut, lower, upper) + 0.001

@@ -96,6 +96,14 @@ test "a wider gap stops short of a serif, a feature and the next crossing" {
   expect cut_to(glyphs, 5.05) fails NoRoom { .. }
 }
 
+test "a wider gap stops short of another stroke that joins its own" {
+  // This bar's edge is 5 from that of the one above it.
+  var glyphs = ladder(stem((0, -50), (0, 90), 1, :serif, :serif), 50)
+  glyphs[0].ribbons.push(Ribbon(bar(0, 40, -8.2, :joined, :square), pen))
+  expect paper_between(cut_to(glyphs, 4.95)) >= 4.95
+  expect cut_to(glyphs, each(4.995, 6.0)) fails NoRoom { .. }
+}
+
 test "wider gaps can't leave too short a piece between them, or at a stroke's end" {
   // There's 13.8 between the two bars that the upright goes under, or from the lower to its foot.
   (foot, second) = each((-50.0, 17.0), (-15.4, 60.0))
