@@ -50,7 +50,8 @@ None.
 - The same request always gives the same sheet, and a larger count only adds designs at the end.
 - Designs that look alike are shown once, so a sheet may have fewer than the count asks for.
 - A diamond's size is taken between the points of its border.
-- A piece's length is the shortest way from one of its ends to the other.
+- A piece's length is the shortest way from one of its ends to the other. The point that a slanting
+  cut leaves on a piece counts as a tip.
 - Only a side of a gap that's too narrow is cut back. It stops short of a feature, a serif, a joint,
   and the room that's kept for the next crossing on its stroke, whether that goes over or under.
 - The outer rule is thickened inward. The inner one is thickened evenly, or further outward if it would

@@ -41,9 +41,11 @@ fn finest_stroke(made: Artwork, drawn: Monogram) -> F64 {
   pen = made.design.placement.pen
   var least = F64.infinity()
   for letter, spot in made.design.placement.spots {
-    tips = uncut(spot, pen).flat_map(one => [one.rung(0.0), one.rung(one.length())])
+    strokes = uncut(spot, pen)
+    outlines = strokes.flat_map(one => one.outline.edges())
+    tips = strokes.flat_map(one => [one.rung(0.0), one.rung(one.length())])
     for shape in drawn.initials[letter].shapes {
-      narrowest = ruler.narrowest_in(shape, place => {
+      narrowest = ruler.narrowest_in(shape, outlines, place => {
         tips.any(tip => distance(place, tip.center) < half_width(tip) + 3.0 * pen.size)
       })
 

@@ -1,3 +1,4 @@
+import /src/geometry { Polygon, point }
 import /src/search
 
 // A judge that passed everything would be no use.
@@ -12,4 +13,14 @@ test "it notices what's too fine in a design that wasn't repaired, and cuts that
   widened = Artwork.repaired(made, 1.4 * pen.gap()) else panic("it prints")
   expect flaws(widened, 1.4 * pen.gap()) == []
   expect flaws(widened, 1.1 * pen.gap()) == [Flaw.broken_rule, :needless_cut]
+}
+
+test "the ruler measures a piece's thickness or its length, whichever is less" {
+  bar = Polygon { corners: [point(0, 0), point(90, 0), point(90, 4), point(0, 4)] }
+  (length, narrowest) = each((9.0, 4.0), (1.0, 1.0))
+  piece = Polygon {
+    corners: [point(20, 0), point(20.0 + length, 0), point(20.0 + length, 4), point(20, 4)],
+  }
+
+  expect (ruler.narrowest_in(piece, bar.edges(), _ => false) - narrowest).abs() < 1e-9
 }

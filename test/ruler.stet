@@ -47,10 +47,14 @@ fn around(steps: Int) -> List<Point> {
   })
 }
 
-// The shortest way through a shape between two edges that face each other, which is its thickness
-// or its length. Edges are left out if their middles are in a serif or a tip.
-pub fn narrowest_in(shape: Polygon, is_in_end: fn(Point) -> Bool) -> F64 {
+// The shortest way through a piece between two edges that face each other. That's its thickness if
+// they're on the `uncut` stroke's outline, and its length if neither is. One of each make a tip.
+pub fn narrowest_in(shape: Polygon, uncut: [Segment], is_in_end: fn(Point) -> Bool) -> F64 {
   edges = shape.edges()
+  is_cut = edges.map(edge => {
+    least_distance([Segment { start: edge.at(0.5), end: edge.at(0.5) }], uncut) > 0.01
+  })
+
   var least = F64.infinity()
   for index, edge in edges {
     // Rounding can turn a very short edge any way.
@@ -59,7 +63,7 @@ pub fn narrowest_in(shape: Polygon, is_in_end: fn(Point) -> Bool) -> F64 {
     heading = (edge.end - edge.start) / edge.length()
     ray = Segment { start: edge.at(0.5), end: edge.at(0.5) + heading.perpendicular() * 20.0 }
     for other_index, other in edges {
-      if other_index == index { continue }
+      if other_index == index or is_cut[other_index] != is_cut[index] { continue }
       (fraction, _) = ray.crossing(other) else continue
       if heading.dot(other.end - other.start) < -0.95 * other.length() {
         least = min(least, fraction * ray.length())
