@@ -1,10 +1,12 @@
-// monogram INITIALS [--frame round|oval|diamond] [--count N] [--ink COLORS] [--out FILE]
+// monogram INITIALS [--frame round|oval|diamond] [--count N] [--size MM [--finest MM]]
+//   [--ink COLORS] [--out FILE]
 import cli
 import io
 import ./alphabet { Letter }
 import ./frame { Frame }
 import ./layout { Initials }
 import ./palette { Palette }
+import ./press { Press }
 import ./search
 import ./selection
 import ./sheet
@@ -14,9 +16,11 @@ data Options {
   initials: Text,         // two or three letters, such as AM, "a & m" or J.R.M.
   frame: Frame = :round,  // the shape around each design
   count: Count = 6,       // the most designs to show
+  size: press.Width?,     // the printed width, across the outside of the border
+  finest: press.Finest?,  // the finest line or gap that the press can hold (0.15 by default)
   ink: Text?,             // one color such as #1f3354, or one for each initial with commas between
   out: cli.File?,         // where to save the sheet, in place of printing it
-}
+} where finest is none or size is not none, "--finest needs --size"
 
 type Count = Int where it >= 1, "has to be at least 1"
 
@@ -24,8 +28,14 @@ Options is cli.Cli {
   initials as "INITIALS",
   frame as "-f --frame",
   count as "-n --count",
+  size as "--size MM",
+  finest as "--finest MM",
   ink as "--ink COLORS",
   out as "-o --out"
+}
+
+fn Options.press(self) -> Press? {
+  Press { size: try @size, finest: @finest else press.usual_finest }
 }
 
 table BadInitials | message: LogLine {
@@ -64,6 +74,15 @@ fn read_colors(ink: Text?, initials: Initials) -> Palette {
 
   if ink is some(text) { Palette.read(text, initials.size) } else { Palette.standard() }
 }
+
+fn too_small(refusal: selection.TooSmall) -> LogLine {
+  size = refusal.prints_from
+    else return "that's too fine for the press, and no size up to 1000 mm would do"
+  "that's too fine for the press at this size, but prints from {size} mm"
+}
+
+expect "{too_small(selection.TooSmall { prints_from: 34 })}".contains("prints from 34 mm")
+expect "{too_small(selection.TooSmall { prints_from: none })}".contains("no size up to 1000 mm")
 
 fn deliver(page: Str, out: Path?) {
   // A sheet that couldn't be written doesn't count as delivered.
@@ -126,7 +145,14 @@ fn main() -> u8 {
     return io.report(1, "monogram: no overlap of these initials could be woven")
   }
 
-  page = sheet.svg(selection.first_plain(designs, options.count), colors)
+  shown = match options.press() {
+    none => selection.first_plain(designs, options.count)
+    some(job) => selection.first_that_print(designs, options.count, job) catch e {
+      return io.report(1, "monogram: {too_small(e)}")
+    }
+  }
+
+  page = sheet.svg(shown, colors)
   deliver(page, options.out?.path()) catch e {
     return io.report(3, "monogram: couldn't write the sheet: {e}")
   }

@@ -1,6 +1,7 @@
 // These tests run the real main on a simulated machine.
 import server/scenarios { CommandResult, main_host, read_file, run_command, write_file }
 import /test/proofreading { monograms_on }
+import /test/ruler
 import /test/stems
 
 fn with_tool(scene: fn()) { scenarios.run(main, autostart: false, scene) }
@@ -70,6 +71,26 @@ test "one ink changes a sheet's letters and borders, and nothing else" with scen
   })
 }
 
+test "a sheet for a size leaves out what doesn't print, and keeps the others' numbers"
+    with scenarios {
+  set_time_limit(120s)
+  with_tool(() => {
+    expect run_command("JE --size 25 --finest 0.18 --count 4 --out je.svg") == CommandResult {}
+    drawn = monograms_on(read_file("je.svg") else panic("the sheet was saved"))
+    expect drawn.map(one => one.id) == ["monogram-1", "monogram-2", "monogram-4", "monogram-5"]
+    expect drawn[2].caption.starts_with("No. 4, ")
+    expect drawn.all(one => ruler.paper_between_letters(one) * 25.0 / 235.8 >= 0.18)
+    expect drawn.all(one => ruler.finest_in_border(one) * 25.0 / 235.8 >= 0.18)
+  })
+}
+
+test "a sheet for a size that needs no repairs is the plain sheet" with scenarios {
+  set_time_limit(120s)
+  with_tool(() => {
+    expect run_command("CO --size 1000 --finest 1") == run_command("CO")
+  })
+}
+
 test "a bad request is refused with its reason, and writes nothing" with scenarios {
   (request, reason) = each(
     ("A", "two or three initials"),
@@ -77,6 +98,13 @@ test "a bad request is refused with its reason, and writes nothing" with scenari
     ("ÉA", "letters from A to Z"),
     ("AB --frame square", "round"),
     ("AB --count 0", "at least 1"),
+    ("AB --size 4.9", "--size"),
+    ("AB --size 1000.1", "--size"),
+    ("AB --size 25mm", "--size"),
+    ("AB --size nan", "--size"),
+    ("AB --size 25 --finest -0.1", "--finest"),
+    ("AB --size 25 --finest 1.01", "--finest"),
+    ("AB --finest 0.15", "--finest needs --size"),
     ("AB --ink black", "--ink takes colors"),
     ("JRM --ink #000000,#b08a3c", "--ink takes one color, or one for each initial"),
   )

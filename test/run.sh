@@ -31,6 +31,21 @@ expect_sheet() {
   [ "$(cksum < out)" = "$expected_sum" ] || { echo "the sheet for $* has changed"; exit 1; }
 }
 
+# Checks that a request is refused at a size, and names one from $2 to $3. It has to print at that
+# one, and be refused at one mm less. A refusal leaves the old file as it was.
+expect_prints_from() {
+  too_small=$1 least=$2 most=$3
+  shift 3
+  echo old > kept.svg
+  expect_exit 1 "$PROGRAM" "$@" --size "$too_small" --out kept.svg
+  size=$(sed -n 's/.*prints from \([0-9]*\) mm.*/\1/p' err)
+  [ "$size" -ge "$least" ] && [ "$size" -le "$most" ] || { echo "$*: $(cat err)"; exit 1; }
+  expect_exit 1 "$PROGRAM" "$@" --size $((size - 1)) --out kept.svg
+  expect_text err "prints from $size mm"
+  [ "$(cat kept.svg)" = old ] || { echo "$*: a refusal changed the file"; exit 1; }
+  expect_exit 0 "$PROGRAM" "$@" --size "$size"
+}
+
 # The same request gives the same sheet, whether it's printed or saved.
 expect_exit 0 "$PROGRAM" "A & Q" --frame oval --out saved.svg
 expect_exit 0 "$PROGRAM" aq -f oval
@@ -47,6 +62,8 @@ expect_sheet '2632315881 478564' MT --frame diamond --count 500
 expect_exit 0 "$PROGRAM" WMW --frame diamond --count 9223372036854775807
 expect_text out 'id="monogram-1"'
 expect_text out '</svg>'
+
+expect_prints_from 20 40 68 WMW
 
 expect_exit 3 "$PROGRAM" AB --out missing/sheet.svg
 expect_text err 'no such file or folder'
