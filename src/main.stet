@@ -1,4 +1,4 @@
-// monogram INITIALS [--frame round|oval|diamond] [--count N] [--size MM [--finest MM]]
+// monogram INITIALS [--frame round|oval|diamond] [--count N] [--size MM [--finest MM] [--pick N]]
 //   [--ink COLORS] [--out FILE]
 import cli
 import io
@@ -8,8 +8,8 @@ import ./layout { Initials }
 import ./palette { Palette }
 import ./press { Press }
 import ./search
-import ./selection
-import ./sheet
+import ./selection { Count, Refusal, Request }
+import ./sheet { Numbered }
 
 // Weaves two or three initials together, and writes an SVG sheet of the best designs.
 data Options {
@@ -18,11 +18,12 @@ data Options {
   count: Count = 6,       // the most designs to show
   size: press.Width?,     // the printed width, across the outside of the border
   finest: press.Finest?,  // the finest line or gap that the press can hold (0.15 by default)
+  pick: Count?,           // write the design with this number by itself, in place of the sheet
   ink: Text?,             // one color such as #1f3354, or one for each initial with commas between
   out: cli.File?,         // where to save the sheet, in place of printing it
-} where finest is none or size is not none, "--finest needs --size"
-
-type Count = Int where it >= 1, "has to be at least 1"
+}
+  where finest is none or size is not none, "--finest needs --size",
+    pick is none or size is not none, "--pick needs --size"
 
 Options is cli.Cli {
   initials as "INITIALS",
@@ -30,12 +31,15 @@ Options is cli.Cli {
   count as "-n --count",
   size as "--size MM",
   finest as "--finest MM",
+  pick as "--pick N",
   ink as "--ink COLORS",
   out as "-o --out"
 }
 
-fn Options.press(self) -> Press? {
-  Press { size: try @size, finest: @finest else press.usual_finest }
+fn Options.request(self) -> Request {
+  size = @size else return :plain_sheet(@count)
+  job = Press { size, finest: @finest else press.usual_finest }
+  if @pick is some(number) { :pick(number, job) } else { :sheet_for(@count, job) }
 }
 
 table BadInitials | message: LogLine {
@@ -75,14 +79,21 @@ fn read_colors(ink: Text?, initials: Initials) -> Palette {
   if ink is some(text) { Palette.read(text, initials.size) } else { Palette.standard() }
 }
 
-fn too_small(refusal: selection.TooSmall) -> LogLine {
-  size = refusal.prints_from
-    else return "that's too fine for the press, and no size up to 1000 mm would do"
-  "that's too fine for the press at this size, but prints from {size} mm"
+// Returns the exit code and the message.
+fn explain(refusal: Refusal) -> (u8, LogLine) {
+  match refusal {
+    :too_small(some(size)) => (1, "that's too fine for the press, but it prints from {size} mm")
+    :too_small(none) => (1, "that's too fine for the press, and no size up to 1000 mm would do")
+    :past_the_last(count) => (2, "--pick is past the last design: there are {count} in all")
+  }
 }
 
-expect "{too_small(selection.TooSmall { prints_from: 34 })}".contains("prints from 34 mm")
-expect "{too_small(selection.TooSmall { prints_from: none })}".contains("no size up to 1000 mm")
+fn drawn(shown: [Numbered], request: Request, colors: Palette) -> Text {
+  match request {
+    :plain_sheet(_) | :sheet_for(_, _) => sheet.svg(shown, colors)
+    :pick(_, job) => sheet.by_itself(shown[0], job.size, colors)
+  }
+}
 
 fn deliver(page: Str, out: Path?) {
   // A sheet that couldn't be written doesn't count as delivered.
@@ -145,14 +156,13 @@ fn main() -> u8 {
     return io.report(1, "monogram: no overlap of these initials could be woven")
   }
 
-  shown = match options.press() {
-    none => selection.first_plain(designs, options.count)
-    some(job) => selection.first_that_print(designs, options.count, job) catch e {
-      return io.report(1, "monogram: {too_small(e)}")
-    }
+  request = options.request()
+  shown = selection.choose(designs, request) catch e {
+    (code, message) = explain(e)
+    return io.report(code, "monogram: {message}")
   }
 
-  page = sheet.svg(shown, colors)
+  page = drawn(shown, request, colors)
   deliver(page, options.out?.path()) catch e {
     return io.report(3, "monogram: couldn't write the sheet: {e}")
   }

@@ -1,6 +1,7 @@
 // These tests run the real main on a simulated machine.
 import server/scenarios { CommandResult, main_host, read_file, run_command, write_file }
-import /test/proofreading { monograms_on }
+import ./geometry { Polygon }
+import /test/proofreading { Monogram, lone_monogram, monograms_on, printed_size }
 import /test/ruler
 import /test/stems
 
@@ -91,7 +92,63 @@ test "a sheet for a size that needs no repairs is the plain sheet" with scenario
   })
 }
 
+// Runs a request for one design, and returns its file.
+fn artwork_for(request: Str) -> Text {
+  expect run_command("{request} --out artwork.svg") == CommandResult {}
+  read_file("artwork.svg") else panic("the artwork was saved")
+}
+
+fn Monogram.shapes(self) -> List<List<Polygon>> { @initials.map(initial => initial.shapes) }
+
+test "a pick that needs no repair is what the plain sheet has, whatever the count" with scenarios {
+  set_time_limit(120s)
+  with_tool(() => {
+    card = artwork_for("AQ --pick 2 --size 60")
+    expect printed_size(card) == ("60mm", "60mm")
+    expect artwork_for("AQ --pick 2 --size 60 --count 1") == card
+
+    (drawn, on_sheet) = (lone_monogram(card), monograms_on(run_command("AQ").stdout)[1])
+    expect drawn == Monogram { ..on_sheet, center: drawn.center, caption: "" }
+  })
+}
+
+test "a small pick has its gaps widened and its inner rule thickened" with scenarios {
+  set_time_limit(120s)
+  with_tool(() => {
+    seal = artwork_for("AQ --pick 1 --size 25 --ink #000000")
+    expect printed_size(seal) == ("25mm", "25mm")
+
+    (drawn, on_sheet) = (lone_monogram(seal), monograms_on(run_command("AQ").stdout)[0])
+    colors = drawn.border_colors + drawn.initials.map(initial => initial.color)
+    expect colors.all(color => color == "#000000")
+    expect drawn.beads == on_sheet.beads and drawn.rules == on_sheet.rules
+
+    mm = 25.0 / 235.8
+    expect 0.125 < ruler.paper_between_letters(on_sheet) * mm < 0.135
+    expect 0.15 <= ruler.paper_between_letters(drawn) * mm < 0.153
+    expect 0.15 <= drawn.rule_widths[0] * mm < 0.151 and drawn.rule_widths[1] == 1.8
+  })
+}
+
+test "an oval pick is as wide as was asked, and has an ink for each initial" with scenarios {
+  set_time_limit(120s)
+  with_tool(() => {
+    page = artwork_for("J.R.M. --frame oval --pick 9 --size 63.5 --ink #2f4f3e,#C9A227,#5b2a4e")
+    (width, height) = printed_size(page)
+    expect width == "63.5mm" and height.starts_with("45.91") and height.ends_with("mm")
+
+    drawn = lone_monogram(page)
+    expect drawn.initials.map(initial => initial.color) == ["#2f4f3e", "#C9A227", "#5b2a4e"]
+    expect drawn.border_colors.all(color => color == "#2f4f3e")
+    expect drawn.shapes() == monograms_on(run_command("JRM -f oval -n 9").stdout)[8].shapes()
+  })
+}
+
+expect "{explain(:too_small(34)).1}".contains("prints from 34 mm")
+expect explain(:too_small(none)) is (1, message) and "{message}".contains("no size up to 1000 mm")
+
 test "a bad request is refused with its reason, and writes nothing" with scenarios {
+  set_time_limit(120s)
   (request, reason) = each(
     ("A", "two or three initials"),
     ("A7", "from A to Z"),
@@ -105,6 +162,10 @@ test "a bad request is refused with its reason, and writes nothing" with scenari
     ("AB --size 25 --finest -0.1", "--finest"),
     ("AB --size 25 --finest 1.01", "--finest"),
     ("AB --finest 0.15", "--finest needs --size"),
+    ("AB --pick 1", "--pick needs --size"),
+    ("AB --pick 0 --size 25", "--pick"),
+    ("AB --pick 1.5 --size 25", "--pick"),
+    ("JE --pick 23 --size 40", "there are 22"),
     ("AB --ink black", "--ink takes colors"),
     ("JRM --ink #000000,#b08a3c", "--ink takes one color, or one for each initial"),
   )

@@ -4,20 +4,29 @@ import ./design { Design }
 import ./press { Finest, Press }
 import ./sheet { Numbered }
 
-// Nothing that was asked for prints. It would from this whole size, if there is one.
-pub data TooSmall { prints_from: Int? }
+pub type Count = Int where it >= 1, "has to be at least 1"
 
-pub fn first_plain(ranking: [Design], count: Int) -> List<Numbered> {
-  require count >= 1
+pub type Request = plain_sheet(Count) | sheet_for(Count, Press) | pick(number: Count, Press)
 
+pub type Refusal =
+  | too_small(prints_from: Int?)  // It would succeed from this whole size, if there is one.
+  | past_the_last(design_count: Size)
+
+pub fn choose(ranking: [Design], request: Request) -> List<Numbered> {
+  match request {
+    :plain_sheet(count) => first_plain(ranking, count)
+    :sheet_for(count, job) => first_that_print(ranking, count, job)
+    :pick(number, job) => [picked(ranking, number, job)]
+  }
+}
+
+pub fn first_plain(ranking: [Design], count: Count) -> List<Numbered> {
   List.filled_by(min(count, ranking.size), index => {
     Numbered { number: index + 1, artwork: Artwork.plain(ranking[index]) }
   })
 }
 
-pub fn first_that_print(ranking: [Design], count: Int, job: Press) -> List<Numbered> {
-  require count >= 1
-
+fn first_that_print(ranking: [Design], count: Count, job: Press) -> List<Numbered> {
   var shown = List<Numbered>()
   for index, design in ranking {
     if shown.size == count { break }
@@ -26,11 +35,16 @@ pub fn first_that_print(ranking: [Design], count: Int, job: Press) -> List<Numbe
     }
   }
 
-  if shown.is_empty() {
-    fail TooSmall { prints_from: smallest_size(ranking, job.finest) }
-  }
+  if shown.is_empty() { fail Refusal.too_small(smallest_size(ranking, job.finest)) }
 
   shown
+}
+
+fn picked(ranking: [Design], number: Count, job: Press) -> Numbered {
+  design = ranking.get(number - 1) else fail Refusal.past_the_last(ranking.size)
+  made = Artwork.repaired(design, job.finest_in(design.frame))
+    else fail Refusal.too_small(smallest_size([design], job.finest))
+  Numbered { number, artwork: made }
 }
 
 // The smallest whole size at which any of these prints.

@@ -26,8 +26,20 @@ test "a design prints from the size that its refusal names, and not from one mm 
   finest = each(0.1, 0.15, 0.37, 1.0)
   size = smallest_size([made], finest) else panic("it prints at some size")
   expect numbers_at([made], 6, F64(size), finest) == [1]
-  expect numbers_at([made], 6, each(5.0, F64(size - 1)), finest) fails TooSmall(refusal)
-    and refusal.prints_from == size
+  expect numbers_at([made], 6, each(5.0, F64(size - 1)), finest) fails :too_small(some(named))
+    and named == size
+}
+
+test "a pick is the artwork that a sheet has under that number" {
+  set_time_limit(120s)
+  (ranking, job) = (search.best_designs([:j, :e], :round), Press { size: 25.0, finest: 0.18 })
+  for shown in choose(ranking, :sheet_for(99, job)) {
+    expect choose(ranking, :pick(shown.number, job)) == [shown]
+    expect shown.artwork.design == ranking[shown.number - 1]
+  }
+
+  expect picked(ranking, 22, Press { ..job, size: 100.0 }).number == 22
+  expect picked(ranking, 23, job) fails :past_the_last(22)
 }
 
 expect smallest_size([], 0.15) is none

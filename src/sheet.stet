@@ -1,4 +1,4 @@
-// Lays designs out as an SVG proof sheet.
+// Lays designs out as an SVG proof sheet, or writes one by itself.
 import markup
 import ./artwork { Artwork }
 import ./border { Border, Rule }
@@ -44,6 +44,18 @@ pub fn svg(designs: [Numbered], colors: Palette = Palette.standard()) -> Text {
     <rect width="{width}" height="{height}" fill="#fbf8f1"/>
     <text x="{width / 2}" y="{margin + 36}" font-size="28" letter-spacing="3">{title}</text>
     {cells}</svg>
+
+    """
+  page.xml()
+}
+
+// One design, `width` mm across, with nothing around it.
+pub fn by_itself(shown: Numbered, width: F64, colors: Palette) -> Text {
+  half = border.half_extent(shown.artwork.design.frame)
+  page: Html = """
+    <svg xmlns="http://www.w3.org/2000/svg" width="{width}mm" height="{width * (half.y / half.x)}mm" viewBox="{-half.x} {-half.y} {2.0 * half.x} {2.0 * half.y}">
+    {monogram(shown, colors)}
+    </svg>
 
     """
   page.xml()

@@ -2,7 +2,7 @@ import ./alphabet { Letter }
 import ./design { Design }
 import ./search
 import ./selection
-import /test/proofreading { monograms_on, paper_size }
+import /test/proofreading { lone_monogram, monograms_on, paper_size }
 
 fn plain_sheet(designs: [Design]) -> Text { svg(selection.first_plain(designs, designs.size)) }
 
@@ -88,4 +88,19 @@ test "every border is on the sheet, and none runs into another" {
     expect geometry.Bounds.around([paper.low, paper.high, cell.low, cell.high]) == paper
     expect not cells[..index].any(earlier => earlier.is_near(cell, 10.0))
   }
+}
+
+test "a design by itself has nothing around it, and its border touches all four sides" {
+  frame = each(Frame.all)
+  made = search.first_design([:c, :d], frame) else panic("they can be woven")
+  repaired = Artwork.repaired(made, each(0.0, artwork.coarsest_press(made))) else panic("it prints")
+  page = by_itself(Numbered { number: 7, artwork: repaired }, 40.0, Palette.standard())
+  expect not page.contains(each("<text", "<title", "<rect"))
+
+  drawn = lone_monogram(page)
+  expect drawn.id == "monogram-7" and drawn.center * 2.0 == paper_size(page)
+
+  // A diamond's corners are mitered.
+  overhang = drawn.rule_widths[1] / 2.0 * if frame is :diamond { 1.41421 } else { 1.0 }
+  expect geometry.distance(drawn.bounds().low, geometry.point(overhang, overhang)) < 0.001
 }

@@ -58,23 +58,38 @@ pub fn paper_size(page: Str) -> Point {
   point(view[2], view[3])
 }
 
+// The width and height that the file gives, with their units.
+pub fn printed_size(page: Str) -> (Text, Text) {
+  (attribute(tags(page, "svg")[0], "width"), attribute(tags(page, "svg")[0], "height"))
+}
+
+// Reads a file that has one design by itself. Its center is measured from the paper's corner.
+pub fn lone_monogram(page: Str) -> Monogram {
+  view = numbers(attribute(tags(page, "svg")[0], "viewBox"))
+  read_monogram(page, point(-view[0], -view[1]))
+}
+
 pub fn monograms_on(page: Str) -> List<Monogram> {
   page.split_text("<g transform=\"translate(").list()[1..].map(cell => {
     center = numbers(cell.cut(')').0)
-    rule_tags = tags(cell, "ellipse") + tags(cell, "polygon")
-    Monogram {
-      center: point(center[0], center[1]),
-      id: attribute(tags(cell, "g")[0], "id"),
-      rules: tags(cell, "ellipse").map(read_ellipse) + tags(cell, "polygon").map(read_diamond),
-      rule_widths: rule_tags.map(tag => number(tag, "stroke-width")),
-      beads: tags(cell, "circle").map(tag => point(number(tag, "cx"), -number(tag, "cy"))),
-      bead_radii: tags(cell, "circle").map(tag => number(tag, "r")),
-      border_colors: rule_tags.map(tag => attribute(tag, "stroke"))
-        + [attribute(tags(cell, "g")[1], "fill")],
-      initials: tags(cell, "path").map(read_initial),
-      caption: tags(cell, "text")[0].cut('>').1 else panic("a tag is closed"),
-    }
+    read_monogram(cell, point(center[0], center[1]))
   })
+}
+
+fn read_monogram(cell: Str, center: Point) -> Monogram {
+  rule_tags = tags(cell, "ellipse") + tags(cell, "polygon")
+  Monogram {
+    center,
+    id: attribute(tags(cell, "g")[0], "id"),
+    rules: tags(cell, "ellipse").map(read_ellipse) + tags(cell, "polygon").map(read_diamond),
+    rule_widths: rule_tags.map(tag => number(tag, "stroke-width")),
+    beads: tags(cell, "circle").map(tag => point(number(tag, "cx"), -number(tag, "cy"))),
+    bead_radii: tags(cell, "circle").map(tag => number(tag, "r")),
+    border_colors: rule_tags.map(tag => attribute(tag, "stroke"))
+      + [attribute(tags(cell, "g")[1], "fill")],
+    initials: tags(cell, "path").map(read_initial),
+    caption: tags(cell, "text").map(tag => tag.cut('>').1 else panic("a tag is closed")).join(""),
+  }
 }
 
 fn read_ellipse(tag: Str) -> Rule { :ellipse(point(number(tag, "rx"), number(tag, "ry"))) }

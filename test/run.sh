@@ -64,6 +64,7 @@ expect_text out 'id="monogram-1"'
 expect_text out '</svg>'
 
 expect_prints_from 20 40 68 WMW
+expect_prints_from 25 27 46 JE --pick 3 --finest 0.18
 
 expect_exit 3 "$PROGRAM" AB --out missing/sheet.svg
 expect_text err 'no such file or folder'
