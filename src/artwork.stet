@@ -13,12 +13,17 @@ pub type Artwork {
 }
 
 pub fn Artwork.plain(design: Design) -> Artwork {
+  claim identical(result.design, design)
+
   inks = List.filled_by(design.glyphs.size, letter => design.ink(letter))
   Artwork { design, border: Border(design.frame), inks }
 }
 
 // Returns none if the repairs aren't enough.
 pub fn Artwork.repaired(design: Design, finest: F64) -> Artwork? {
+  claim (result is not none) == (finest <= coarsest_press(design))
+  claim if result is some(made) { identical(made.design, design) and made.holds(finest) }
+
   limit = coarsest_press(design)
   if not (finest <= limit) { return none }
 
@@ -45,6 +50,8 @@ const step = 0.01
 
 // Thickens the border to `finest`, widens the gaps to `cut`, and sees whether that's enough.
 fn attempt(design: Design, finest: F64, cut: F64) -> Artwork? {
+  claim if result is some(made) { identical(made.design, design) and made.holds(finest) }
+
   inks = List.filled_by(design.glyphs.size, letter => {
     gaps.pieces(letter, design.glyphs, design.weave, design.placement.pen, cut + rounding)
   }) catch _ {

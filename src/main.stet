@@ -88,7 +88,15 @@ fn explain(refusal: Refusal) -> (u8, LogLine) {
   }
 }
 
-fn drawn(shown: [Numbered], request: Request, colors: Palette) -> Text {
+fn draw(shown: [Numbered], request: Request, colors: Palette) -> Text {
+  claim if request is :pick(_, job) {
+    any sheet.by_itself(one, width, _) returned page {
+      identical((one, width), (shown[0], job.size)) and result == page
+    }
+  } else {
+    any sheet.svg(all, _) returned page { identical(all, shown) and result == page }
+  }
+
   match request {
     :plain_sheet(_) | :sheet_for(_, _) => sheet.svg(shown, colors)
     :pick(_, job) => sheet.by_itself(shown[0], job.size, colors)
@@ -103,9 +111,9 @@ fn deliver(page: Str, out: Path?) {
 }
 
 fn main() -> u8 {
-  // Every design on the sheet has the initials that were asked for, in order, and is in the frame
+  // Every design that's drawn has the initials that were asked for, in order, and is in the frame
   // that was asked for. There's at least one, and there are no more than were asked for.
-  claim before sheet.svg(shown, _) {
+  claim before draw(shown, _, _) {
     any cli.read<Options>(_, _, _, _, _) returned asked {
       1 <= shown.size <= asked.count and any read_initials(text) returned letters {
         text == asked.initials
@@ -114,17 +122,36 @@ fn main() -> u8 {
     }
   }
 
-  // They're the first of the best designs, so a larger count only adds designs at the end.
-  claim before sheet.svg(shown, _) {
+  // With no size, they're the first of the best designs, so a larger count only adds designs at the
+  // end.
+  claim before draw(shown, _, _) {
     any cli.read<Options>(_, _, _, _, _) returned asked {
-      any search.best_designs(_, _) returned best {
+      asked.size is not none or any search.best_designs(_, _) returned best {
         identical(shown.map(one => one.artwork.design), best[..min(asked.count, best.size)])
       }
     }
   }
 
+  // With or without one, they're the first that the request allows, under their own numbers.
+  claim before draw(shown, request, _) {
+    any cli.read<Options>(_, _, _, _, _) returned asked {
+      identical(request, asked.request())
+        and any search.best_designs(_, _) returned best { request.gets(shown, best) }
+    }
+  }
+
+  // Each was checked for the size and the press that were asked for.
+  claim before draw(shown, _, _) {
+    any cli.read<Options>(_, _, _, _, _) returned asked {
+      if asked.size is some(size) {
+        finest = Press { size, finest: asked.finest else 0.15 }.finest_in(asked.frame)
+        every one in shown { one.artwork.holds(finest) }
+      }
+    }
+  }
+
   // Nobody is turned away: a request that can be read is searched for, and any design that's found
-  // leads to a sheet.
+  // leads to a sheet, unless the request allows none of them.
   claim after cli.read<Options>(_, _, _, _, _) returned asked {
     read_initials(asked.initials) called
   }
@@ -135,12 +162,23 @@ fn main() -> u8 {
     any cli.read<Options>(_, _, _, _, _) returned asked { shape == asked.frame }
   }
 
-  claim after search.best_designs(_, _) returned best { best.is_empty() or deliver(_, _) called }
+  claim after search.best_designs(_, _) returned best {
+    best.is_empty() or selection.choose(best, _) called
+  }
+
+  claim before selection.choose(_, request) {
+    any cli.read<Options>(_, _, _, _, _) returned asked { identical(request, asked.request()) }
+  }
+
+  claim after selection.choose(_, _) returned _ { deliver(_, _) called }
 
   // That sheet is what's delivered, no other file is touched, and success means that it was.
-  claim before deliver(page, _) { last sheet.svg(_, _) returned drawn and page == drawn }
+  claim before deliver(page, _) { last draw(_, _, _) returned drawn and page == drawn }
   claim never uses files except [deliver]
   claim if result == 0 { deliver(_, _) returned _ }
+
+  // A refusal writes nothing.
+  claim if result is 1 | 2 { deliver never called }
 
   options = cli.read<Options>("monogram") catch e { return cli.report(e) }
   initials = read_initials(options.initials) catch e {
@@ -162,7 +200,7 @@ fn main() -> u8 {
     return io.report(code, "monogram: {message}")
   }
 
-  page = drawn(shown, request, colors)
+  page = draw(shown, request, colors)
   deliver(page, options.out?.path()) catch e {
     return io.report(3, "monogram: couldn't write the sheet: {e}")
   }

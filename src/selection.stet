@@ -12,7 +12,75 @@ pub type Refusal =
   | too_small(prints_from: Int?)  // It would succeed from this whole size, if there is one.
   | past_the_last(design_count: Size)
 
+spec fn prints(design: Design, job: Press) -> Bool {
+  job.finest_in(design.frame) <= artwork.coarsest_press(design)
+}
+
+// Whether the request may be given the design that has this number.
+spec fn Request.allows(self, number: Int, ranking: [Design]) -> Bool {
+  1 <= number <= ranking.size and match self {
+    :plain_sheet(_) => true
+    :sheet_for(_, job) => prints(ranking[number - 1], job)
+    :pick(wanted, job) => number == wanted and prints(ranking[number - 1], job)
+  }
+}
+
+spec fn Request.most(self) -> Int {
+  match self {
+    :plain_sheet(count) | :sheet_for(count, _) => count
+    :pick(_, _) => 1
+  }
+}
+
+// Whether these are the first designs that the request allows, up to its count, and each is under
+// its own number.
+pub spec fn Request.gets(self, shown: [Numbered], ranking: [Design]) -> Bool {
+  1 <= shown.size <= @most()
+    and (every one in shown {
+      @allows(one.number, ranking) and identical(one.artwork.design, ranking[one.number - 1])
+    })
+    and (every next in 1..shown.size { shown[next - 1].number < shown[next].number })
+    and every number in 1..ranking.size + 1 {
+      if @allows(number, ranking) {
+        (any one in shown { one.number == number })
+          or (shown.size == @most() and shown[shown.size - 1].number < number)
+      }
+    }
+}
+
+// Whether the request would be given anything, if it were for this size.
+spec fn Request.succeeds_at(self, size: Int, ranking: [Design]) -> Bool {
+  5 <= size <= 1000 and match self {
+    :plain_sheet(_) => true
+    :sheet_for(_, job) => any design in ranking { prints(design, Press { ..job, size: F64(size) }) }
+    :pick(number, job) =>
+      number <= ranking.size and prints(ranking[number - 1], Press { ..job, size: F64(size) })
+  }
+}
+
 pub fn choose(ranking: [Design], request: Request) -> List<Numbered> {
+  require not ranking.is_empty()
+
+  claim if succeeds { request.gets(result, ranking) }
+  claim if fails {
+    every number in 1..ranking.size + 1 { not request.allows(number, ranking) }
+  }
+
+  // The size that a refusal names is the smallest whole one that would do.
+  claim if fails Refusal.too_small(named) {
+    (if named is some(size) { request.succeeds_at(size, ranking) })
+      and every smaller in 5..(named else 1001) { not request.succeeds_at(smaller, ranking) }
+  }
+
+  claim if fails Refusal.past_the_last(count) {
+    count == ranking.size and request is :pick(number, _) and number > count
+  }
+
+  // Nothing that's given for a size has skipped the check for that size.
+  claim if succeeds and request is :sheet_for(_, job) | :pick(_, job) {
+    every one in result { one.artwork.holds(job.finest_in(one.artwork.design.frame)) }
+  }
+
   match request {
     :plain_sheet(count) => first_plain(ranking, count)
     :sheet_for(count, job) => first_that_print(ranking, count, job)
@@ -49,6 +117,15 @@ fn picked(ranking: [Design], number: Count, job: Press) -> Numbered {
 
 // The smallest whole size at which any of these prints.
 fn smallest_size(designs: [Design], finest: Finest) -> Int? {
+  claim if result is some(size) {
+    5 <= size <= 1000
+      and any design in designs { prints(design, Press { size: F64(size), finest }) }
+  }
+
+  claim every size in 5..(result else 1001) {
+    every design in designs { not prints(design, Press { size: F64(size), finest }) }
+  }
+
   limits = designs.map(design => artwork.coarsest_press(design))
   for size in press.least_size..=press.most_size {
     job = Press { size: F64(size), finest }
@@ -56,4 +133,11 @@ fn smallest_size(designs: [Design], finest: Finest) -> Int? {
   }
 
   none
+}
+
+// A design that prints at some size prints at every larger one.
+pub proof fn larger_prints_too(design: Design, small: Press, large: Press) {
+  require small.size <= large.size, identical(small.finest, large.finest)
+
+  claim if prints(design, small) { prints(design, large) }
 }
