@@ -9,10 +9,34 @@ the best designs. Build it with `stet build`, which writes tmp/main, and then:
 
 The frame is round and the count is 6 unless you say otherwise. A pair takes about a second, and
 three initials up to about ten. It exits with 2 for a bad request, 3 if the sheet can't be written,
-and 1 if nothing could be woven.
+and 1 if nothing could be woven or nothing prints at the size. A refusal writes no file.
 
 Each design is a group, such as `monogram-1`, with one path for each initial. The gaps where a
 stroke goes under are really cut out, so a design can be lifted from the sheet and printed in one ink.
+
+## Printing at a real size
+
+    tmp/main JE --size 25 --finest 0.18 --out je.svg
+    tmp/main AQ --pick 1 --size 25 --ink '#000000' --out seal.svg
+
+| Option | What it gives |
+|-|-|
+| `--size MM` | The printed width, across the outside of the border, from 5 to 1000. The sheet then shows only designs that print, with their repairs. They keep their numbers, so some may be skipped |
+| `--finest MM` | The finest line or gap that the press can hold, from 0 to 1. It's 0.15 unless you give it, and needs `--size` |
+| `--pick N` | No. N by itself, at its size in mm, with no heading, caption or background. It needs `--size` |
+| `--ink COLORS` | One color for everything, or one for each initial with commas between. The border has the first. Each is # and six hex digits, so put them in quotes |
+
+A design prints if none of these is less than the finest:
+- the thickness of a stroke, and the length of a piece that the gaps leave of it;
+- the paper between two letters, and between a letter and the border;
+- the border's rules and beads, and the paper between them.
+
+**Serifs, the tips of strokes and the paper within one letter aren't measured,** and may be finer than
+the press can hold. The point that a slanting gap leaves on a stroke counts as a tip.
+
+Where it's needed, a narrow gap is cut wider, the border is thickened without growing, and its beads
+are left out if they have no room. The letters never move or change their weight. If that isn't enough,
+you're told the smallest whole size that would do, as in "prints from 27 mm".
 
 ## How a monogram reads
 
@@ -34,19 +58,29 @@ though two may share a middle. Look a design over before you offer it, since the
 | crossings | Find the crossings, and reject shallow angles, crowded junctions and near misses |
 | weave, gaps | Choose the upper stroke at each crossing, and cut the lower one |
 | search, merit | Try thousands of placements, polish the promising ones and rank them |
-| sheet, main | Write the SVG |
+| press, border, artwork | Repair a design for a size and a press, or find that it doesn't print |
+| selection | Choose and number the designs that a request gets |
+| palette, sheet, main | Write the SVG |
 
 ## What's sure
 
 **Proved,** for every request:
-- Every design that's passed to the sheet has the initials that were typed, in their order, and was
+- Every design that's passed on to be drawn has the initials that were typed, in their order, and was
   fitted to the frame that was asked for. That each initial is then drawn as itself is only tested.
 - Those designs are the first few of the search's ranking, as many as were asked for if there are
-  that many. None scores higher than one before it, and every two differ by the set amount. How
-  they're scored and compared is only tested.
-- Any two or three letters of the built-in alphabet are accepted and searched for. If the search finds
-  a design, the sheet is handed over to be saved or printed, and the request succeeds only if that
-  did. That its bytes end up in the right file is only tested.
+  that many. With a size, they're the first few that print, or the one that was picked. In the ranking,
+  none scores higher than one before it, and every two differ by the set amount. How they're scored
+  and compared is only tested.
+- No. N is made from the Nth design of that ranking, whatever the size, finest or inks. That its
+  repairs leave it looking the same, and keep the rules below, is only tested.
+- A design that prints at some size prints at every larger one. A refusal for a size has found the
+  smallest whole one at which the request would succeed, or that there's none up to 1000 mm. Both go by
+  the limit that the program works out for each design. That it's the right limit, and the wording of
+  the message, are only tested.
+- Any two or three letters of the built-in alphabet are accepted, and searched for unless an option is
+  bad. If the search finds a design that the request allows, the SVG is handed over to be saved or
+  printed, and the request succeeds only if that did. A refusal writes no file. That the bytes end up
+  in the right file is only tested.
 - Each crossing that was found is woven, and has exactly one upper stroke, with another letter's
   stroke below it. Among those crossings, every letter passes over at least once and under at least once.
 - No stroke goes under where the zone kept for its gap reaches a marked feature.
@@ -58,6 +92,8 @@ though two may share a middle. Look a design over before you offer it, since the
   their ink is where it says, and that the order survives the sheet's rounding are only tested.
 - No crossing's measured angle is below 35°. No two crossings' zones overlap on a stroke, and no lower
   stroke's zone reaches the serif or joint at its end.
+- For a size, the strokes' thickness, the paper around each letter and the border's parts are measured
+  against the finest. That they're measured rightly, and the length of the pieces, are only tested.
 
 The proofs are about runs that don't panic. They stop at the geometry and at the SVG, and they'd hold
 if every placement were rejected.
@@ -71,10 +107,13 @@ if every placement were rejected.
   the gaps. test/inspection.stet judges the finished ink by NOTES.md's numbered rules, and finds and
   measures the crossings and the stems for itself. It does share the program's letters, ribbons,
   frames and segments.
-- **That there's a design.** It's proved that a request gets a sheet if `first_design` finds one, and
-  that it does is tested, as in the table below.
-- **The SVG.** It's read back for its shapes, colors, border, captions and spacing, and for the order
-  of its stems.
+- **The repairs.** test/repairs.stet measures the SVG itself, at the smallest size that a design prints
+  at and at two larger ones. It also inspects the repaired ink by the same rules, and checks that no gap
+  is wider than it has to be or reaches a joint.
+- **That there's a design.** It's proved that a request with no size gets a sheet if `first_design`
+  finds one, and that it does is tested, as in the table below.
+- **The SVG.** It's read back for its shapes, colors, border, captions, spacing and size in mm, and for
+  the order of its stems.
 - **The weave's evenness,** against the best of all possible weaves, and **the score,** on a few plain
   preferences. Which designs are best is a matter of taste, and was otherwise judged by eye.
 
@@ -84,6 +123,7 @@ if every placement were rejected.
 | The first design found for a triple | a sample | all 17,576 |
 | Every design that a user could get for a pair | 13, which have every letter | all 676 |
 | Every design that a user could get for a triple | one | 78, which have every letter in every position |
+| The repairs to the best dozen designs | those 13 pairs, and that triple | all 676 pairs, and those 78 triples |
 
 `stet prove` checks the proofs, and `stet test --scripts` runs the tests. After changing a letter or
 the geometry, also build and run each program in slow/, as in `stet build slow/every_pair.stet`.

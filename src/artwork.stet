@@ -27,7 +27,7 @@ pub fn Artwork.repaired(design: Design, finest: F64) -> Artwork? {
   limit = coarsest_press(design)
   if not (finest <= limit) { return none }
 
-  // Now and then a gap's corner is too near some other ink, and only a wider cut takes it away.
+  // A gap's corner could be too near some other ink, until a wider cut takes it away.
   var cut = finest
   while cut < limit {
     if attempt(design, finest, cut) is some(made) { return made }
