@@ -1,5 +1,5 @@
 // Inspects all the designs that a user could get for any pair of initials, in every frame. The
-// best dozen are inspected with their repairs too. It takes about half an hour.
+// best dozen are inspected with their repairs too. It takes about a quarter of an hour.
 import /src/alphabet { Letter }
 import /src/frame { Frame }
 import /src/search

@@ -1,6 +1,6 @@
 // Inspects all the designs that a user could get for a sample of triples, which has every letter in
 // every position three times in each frame. The best dozen are inspected with their repairs too.
-// It takes about five minutes.
+// It takes about seven minutes.
 import random
 import /src/alphabet { Letter }
 import /src/frame { Frame }

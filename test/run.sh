@@ -63,6 +63,13 @@ expect_exit 0 "$PROGRAM" WMW --frame diamond --count 9223372036854775807
 expect_text out 'id="monogram-1"'
 expect_text out '</svg>'
 
+# The same at the largest size, where every design prints, and at one where many need repairs.
+cp out plain.svg
+expect_exit 0 "$PROGRAM" WMW --frame diamond --count 9223372036854775807 --size 1000 --finest 1
+cmp plain.svg out
+expect_exit 0 "$PROGRAM" WMW --frame diamond --count 9223372036854775807 --size 70
+expect_text out '</svg>'
+
 expect_prints_from 20 40 68 WMW
 expect_prints_from 25 27 46 JE --pick 3 --finest 0.18
 
