@@ -1,7 +1,10 @@
 # Notes
 
 ## Open questions
-None.
+- **What should --no-swashes give when it would leave nothing?** Every design for LL, JE or HW has a
+  swash, and so does every one for JW that prints at 15 mm. The ticket doesn't speak of these, and
+  passing over them all would break rule 5. So they get the sheet that they'd get without the option,
+  with a warning. If a refusal would be better, rule 5 has to allow it.
 
 ## Rules that must always hold
 1. Every letter passes over another at least once, and under another at least once.
@@ -17,12 +20,15 @@ None.
 8. Nothing that's given for a size has a line or a gap finer than the press can hold. That goes for a
    stroke's thickness, the length of a piece of it, the paper between two letters or between a letter
    and the border, and the border's rules and beads and the paper between them.
-9. No. N is the same design on every sheet and by itself, whatever the size, finest or inks. A repair
-   moves no letter, changes no weight and no upper stroke, and keeps rules 1 to 7.
+9. No. N is the same design on every sheet and by itself, whatever the size, finest or inks, and with
+   or without --no-swashes. A repair moves no letter, changes no weight and no upper stroke, and keeps
+   rules 1 to 7.
 10. A design that prints at some size prints at every larger one. When a request is said to print from
     some size, it does, and one mm less is refused.
-11. A request with no --size, --finest, --pick or --ink keeps its sheet, byte for byte, and no refusal
-    writes or changes a file.
+11. A request with no --size, --finest, --pick, --ink or --no-swashes keeps its sheet, byte for byte,
+    and no refusal writes or changes a file.
+12. --no-swashes changes only which designs a sheet shows. It shows none that has a swash on any letter,
+    unless rule 5 needs it: when every design has one, or at a size, every design that prints.
 
 ## Other rules
 - A crossing is shallow if it's below 35°. It's crowded if its gap would run into another crossing's,
@@ -41,6 +47,7 @@ None.
   hundredth of a unit, so stems within two hundredths of each other count as in line, and are rejected.
 - A letter is stretched to between 0.62 and 1.6 times its natural width, and is at least 0.55 times
   as tall as the tallest. Some letters may appear with a swash, which gives them more to cross with.
+- The curled forms of J, L and T count as swashes. The hook of a J and the tail of a Q don't.
 - Initials are A to Z, in either case. Any other letter, such as É, is refused. Spaces, full stops,
   & and + among them are ignored.
 - The oval is wider than it's tall. Unless --ink is given, the initials are navy, gold and wine red,
