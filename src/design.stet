@@ -111,6 +111,8 @@ pub fn Design.new(proposed: Placement, frame: Frame) -> Design {
   Design { frame, placement, glyphs, weave: woven }
 }
 
+pub fn Design.has_swash(self) -> Bool { @placement.spots.any(spot => spot.form is :swash) }
+
 // The shapes to fill for one of the letters.
 pub fn Design.ink(self, letter: Size) -> List<Polygon> {
   gaps.pieces(letter, @glyphs, @weave, @placement.pen) catch _ {

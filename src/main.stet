@@ -1,5 +1,5 @@
 // monogram INITIALS [--frame round|oval|diamond] [--count N] [--size MM [--finest MM] [--pick N]]
-//   [--ink COLORS] [--out FILE]
+//   [--ink COLORS] [--no-swashes] [--out FILE]
 import cli
 import io
 import ./alphabet { Letter }
@@ -8,7 +8,7 @@ import ./layout { Initials }
 import ./palette { Palette }
 import ./press { Press }
 import ./search
-import ./selection { Count, Refusal, Request }
+import ./selection { Count, Refusal, Request, Swashes }
 import ./sheet { Numbered }
 
 // Weaves two or three initials together, and writes an SVG sheet of the best designs.
@@ -20,6 +20,7 @@ data Options {
   finest: press.Finest?,  // the finest line or gap that the press can hold (0.15 by default)
   pick: Count?,           // write the design with this number by itself, in place of the sheet
   ink: Text?,             // one color such as #1f3354, or one for each initial with commas between
+  no_swashes: Bool,       // pass over designs that have a swash, unless that would leave none
   out: cli.File?,         // where to save the sheet, in place of printing it
 }
   where finest is none or size is not none, "--finest needs --size",
@@ -33,13 +34,15 @@ Options is cli.Cli {
   finest as "--finest MM",
   pick as "--pick N",
   ink as "--ink COLORS",
+  no_swashes as "--no-swashes",
   out as "-o --out"
 }
 
 fn Options.request(self) -> Request {
-  size = @size else return :plain_sheet(@count)
+  swashes: Swashes = if @no_swashes { :avoided } else { :welcome }
+  size = @size else return :plain_sheet(@count, swashes)
   job = Press { size, finest: @finest else press.usual_finest }
-  if @pick is some(number) { :pick(number, job) } else { :sheet_for(@count, job) }
+  if @pick is some(number) { :pick(number, job) } else { :sheet_for(@count, job, swashes) }
 }
 
 table BadInitials | message: LogLine {
@@ -98,7 +101,7 @@ fn draw(shown: [Numbered], request: Request, colors: Palette) -> Text {
   }
 
   match request {
-    :plain_sheet(_) | :sheet_for(_, _) => sheet.svg(shown, colors)
+    :plain_sheet(_, _) | :sheet_for(_, _, _) => sheet.svg(shown, colors)
     :pick(_, job) => sheet.by_itself(shown[0], job.size, colors)
   }
 }
@@ -122,17 +125,17 @@ fn main() -> u8 {
     }
   }
 
-  // With no size, they're the first of the best designs, so a larger count only adds designs at the
-  // end.
+  // With no size, and swashes welcome, they're the first of the best designs, so a larger count
+  // only adds designs at the end.
   claim before draw(shown, _, _) {
     any cli.read<Options>(_, _, _, _, _) returned asked {
-      asked.size is not none or any search.best_designs(_, _) returned best {
+      asked.size is not none or asked.no_swashes or any search.best_designs(_, _) returned best {
         identical(shown.map(one => one.artwork.design), best[..min(asked.count, best.size)])
       }
     }
   }
 
-  // With or without one, they're the first that the request allows, under their own numbers.
+  // Whatever the options, they're the first that the request allows, under their own numbers.
   claim before draw(shown, request, _) {
     any cli.read<Options>(_, _, _, _, _) returned asked {
       identical(request, asked.request())

@@ -144,6 +144,52 @@ test "an oval pick is as wide as was asked, and has an ink for each initial" wit
   })
 }
 
+test "a sheet with no swashes goes on to later designs, and keeps their numbers" with scenarios {
+  set_time_limit(120s)
+  (request, numbers) = each(
+    ("SM --frame diamond", "2 3 4 5 6 9"),
+    ("EMH --frame oval", "1 6 7 9 15 17"),
+    ("LA", "1 10 13 20 35"),
+    ("EG --frame oval --size 15", "1 2 4 7 16"),
+  )
+  with_tool(() => {
+    drawn = monograms_on(artwork_for("{request} --no-swashes"))
+    expect drawn.map(one => one.id) == numbers.words().map(number => "monogram-{number}")
+  })
+}
+
+test "a sheet with no swashes has a long sheet's designs, with no places left empty"
+    with scenarios {
+  set_time_limit(120s)
+  with_tool(() => {
+    drawn =
+      monograms_on(artwork_for("--no-swashes 'K & L' --frame diamond --count 4 --ink #000000"))
+    long = monograms_on(artwork_for("KL --frame diamond --count 13 --ink #000000"))
+    expect drawn.size == 4
+    for place, number in [1, 2, 4, 13] {
+      expect drawn[place] == Monogram { ..long[number - 1], center: long[place].center }
+      colors = drawn[place].border_colors + drawn[place].initials.map(initial => initial.color)
+      expect colors.all(color => color == "#000000")
+    }
+  })
+}
+
+test "--no-swashes makes no difference to letters that have none, or to a pick" with scenarios {
+  set_time_limit(120s)
+  request = each("CO", "SM --frame diamond --pick 1 --size 40")
+  with_tool(() => {
+    expect artwork_for("{request} --no-swashes") == artwork_for(request)
+  })
+}
+
+test "initials that have nothing but swashes to show still get their sheet" with scenarios {
+  set_time_limit(120s)
+  request = each("LL", "JE --size 25", "JW --size 15")
+  with_tool(() => {
+    expect run_command("{request} --no-swashes") == CommandResult { stdout: artwork_for(request) }
+  })
+}
+
 expect "{explain(:too_small(34)).1}".contains("prints from 34 mm")
 expect explain(:too_small(none)) is (1, message) and "{message}".contains("no size up to 1000 mm")
 

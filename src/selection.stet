@@ -6,7 +6,13 @@ import ./sheet { Numbered }
 
 pub type Count = Int where it >= 1, "has to be at least 1"
 
-pub type Request = plain_sheet(Count) | sheet_for(Count, Press) | pick(number: Count, Press)
+// They're only avoided while that leaves a design to show, since any initials get a monogram.
+pub type Swashes = welcome | avoided
+
+pub type Request =
+  | plain_sheet(Count, Swashes)
+  | sheet_for(Count, Press, Swashes)
+  | pick(number: Count, Press)
 
 pub type Refusal =
   | too_small(prints_from: Int?)  // It would succeed from this whole size, if there is one.
@@ -16,18 +22,30 @@ spec fn prints(design: Design, job: Press) -> Bool {
   job.finest_in(design.frame) <= artwork.coarsest_press(design)
 }
 
-// Whether the request may be given the design that has this number.
-spec fn Request.allows(self, number: Int, ranking: [Design]) -> Bool {
+// Whether the request may be given the design that has this number, leaving swashes aside.
+spec fn Request.could_use(self, number: Int, ranking: [Design]) -> Bool {
   1 <= number <= ranking.size and match self {
-    :plain_sheet(_) => true
-    :sheet_for(_, job) => prints(ranking[number - 1], job)
+    :plain_sheet(_, _) => true
+    :sheet_for(_, job, _) => prints(ranking[number - 1], job)
     :pick(wanted, job) => number == wanted and prints(ranking[number - 1], job)
   }
 }
 
+spec fn Request.avoids_swashes(self) -> Bool {
+  self is :plain_sheet(_, :avoided) | :sheet_for(_, _, :avoided)
+}
+
+// Whether the request may be given the design that has this number.
+spec fn Request.allows(self, number: Int, ranking: [Design]) -> Bool {
+  @could_use(number, ranking)
+    and if @avoids_swashes() and ranking[number - 1].has_swash() {
+      every index, other in ranking { other.has_swash() or not @could_use(index + 1, ranking) }
+    }
+}
+
 spec fn Request.most(self) -> Int {
   match self {
-    :plain_sheet(count) | :sheet_for(count, _) => count
+    :plain_sheet(count, _) | :sheet_for(count, _, _) => count
     :pick(_, _) => 1
   }
 }
@@ -51,8 +69,10 @@ pub spec fn Request.gets(self, shown: [Numbered], ranking: [Design]) -> Bool {
 // Whether the request would be given anything, if it were for this size.
 spec fn Request.succeeds_at(self, size: Int, ranking: [Design]) -> Bool {
   5 <= size <= 1000 and match self {
-    :plain_sheet(_) => true
-    :sheet_for(_, job) => any design in ranking { prints(design, Press { ..job, size: F64(size) }) }
+    :plain_sheet(_, _) => true
+    :sheet_for(_, job, _) => any design in ranking {
+      prints(design, Press { ..job, size: F64(size) })
+    }
     :pick(number, job) =>
       number <= ranking.size and prints(ranking[number - 1], Press { ..job, size: F64(size) })
   }
@@ -77,27 +97,43 @@ pub fn choose(ranking: [Design], request: Request) -> List<Numbered> {
   }
 
   // Nothing that's given for a size has skipped the check for that size.
-  claim if succeeds and request is :sheet_for(_, job) | :pick(_, job) {
+  claim if succeeds and request is :sheet_for(_, job, _) | :pick(_, job) {
     every one in result { one.artwork.holds(job.finest_in(one.artwork.design.frame)) }
   }
 
   match request {
-    :plain_sheet(count) => first_plain(ranking, count)
-    :sheet_for(count, job) => first_that_print(ranking, count, job)
+    :plain_sheet(count, swashes) => first_plain(ranking, count, swashes)
+    :sheet_for(count, job, swashes) => first_that_print(ranking, count, job, swashes)
     :pick(number, job) => [picked(ranking, number, job)]
   }
 }
 
-pub fn first_plain(ranking: [Design], count: Count) -> List<Numbered> {
-  List.filled_by(min(count, ranking.size), index => {
-    Numbered { number: index + 1, artwork: Artwork.plain(ranking[index]) }
-  })
-}
-
-fn first_that_print(ranking: [Design], count: Count, job: Press) -> List<Numbered> {
+pub fn first_plain(ranking: [Design], count: Count, swashes: Swashes = :welcome) -> List<Numbered> {
+  skips_swashes = swashes is :avoided and ranking.any(design => not design.has_swash())
   var shown = List<Numbered>()
   for index, design in ranking {
     if shown.size == count { break }
+    if skips_swashes and design.has_swash() { continue }
+    shown.push(Numbered { number: index + 1, artwork: Artwork.plain(design) })
+  }
+
+  shown
+}
+
+fn first_that_print(
+  ranking: [Design],
+  count: Count,
+  job: Press,
+  swashes: Swashes = :welcome,
+) -> List<Numbered> {
+  skips_swashes = swashes is :avoided and ranking.any(design => {
+    not design.has_swash() and job.finest_in(design.frame) <= artwork.coarsest_press(design)
+  })
+
+  var shown = List<Numbered>()
+  for index, design in ranking {
+    if shown.size == count { break }
+    if skips_swashes and design.has_swash() { continue }
     if Artwork.repaired(design, job.finest_in(design.frame)) is some(made) {
       shown.push(Numbered { number: index + 1, artwork: made })
     }

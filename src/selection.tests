@@ -1,8 +1,14 @@
 import ./frame { Frame }
 import ./search
 
-fn numbers_at(ranking: [Design], count: Int, size: F64, finest: F64) -> List<Int> {
-  first_that_print(ranking, count, Press { size, finest }).map(one => one.number)
+fn numbers_at(
+  ranking: [Design],
+  count: Int,
+  size: F64,
+  finest: F64,
+  swashes: Swashes = :welcome,
+) -> List<Int> {
+  first_that_print(ranking, count, Press { size, finest }, swashes).map(one => one.number)
 }
 
 test "a sheet has the first designs that print, and a larger size loses none of them" {
@@ -33,13 +39,46 @@ test "a design prints from the size that its refusal names, and not from one mm 
 test "a pick is the artwork that a sheet has under that number" {
   set_time_limit(120s)
   (ranking, job) = (search.best_designs([:j, :e], :round), Press { size: 25.0, finest: 0.18 })
-  for shown in choose(ranking, :sheet_for(99, job)) {
+  for shown in choose(ranking, :sheet_for(99, job, :welcome)) {
     expect choose(ranking, :pick(shown.number, job)) == [shown]
     expect shown.artwork.design == ranking[shown.number - 1]
   }
 
   expect picked(ranking, 22, Press { ..job, size: 100.0 }).number == 22
   expect picked(ranking, 23, job) fails :past_the_last(22)
+}
+
+// A slow model of avoiding swashes: ask for every design, and strike out those that have one.
+fn struck_out(every_design: [Numbered]) -> List<Numbered> {
+  left = every_design.filter(one => {
+    one.artwork.design.placement.spots.all(spot => spot.form == :roman)
+  })
+
+  if left.is_empty() { every_design } else { left }
+}
+
+test "avoiding swashes gives what's left of a long sheet, with the same numbers and repairs" {
+  set_time_limit(120s)
+  ranking = search.best_designs([:j, :w], each(Frame.all)).first_items(12)
+  for count in [1, 3, 99] {
+    expect choose(ranking, :plain_sheet(count, :avoided))
+      == struck_out(choose(ranking, :plain_sheet(99, :welcome))).first_items(count)
+    for size in [20.0, 25.0, 60.0] {
+      job = Press { size, finest: 0.15 }
+      expect choose(ranking, :sheet_for(count, job, :avoided))
+        == struck_out(choose(ranking, :sheet_for(99, job, :welcome))).first_items(count)
+    }
+  }
+}
+
+test "swashes are shown only at the sizes where nothing else prints" {
+  set_time_limit(120s)
+  ranking = search.best_designs([:j, :w], :round)
+  expect numbers_at(ranking, 6, 12.0, 0.15, :avoided) fails :too_small(some(13))
+  expect numbers_at(ranking, 6, 13.0, 0.15, :avoided) == [3]
+  expect numbers_at(ranking, 6, 15.0, 0.15, :avoided) == numbers_at(ranking, 6, 15.0, 0.15)
+  expect numbers_at(ranking, 6, 17.0, 0.15, :avoided) == [6]
+  expect numbers_at(ranking, 6, 25.0, 0.15, :avoided) == [2, 6, 9, 21]
 }
 
 expect smallest_size([], 0.15) is none

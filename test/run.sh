@@ -74,6 +74,7 @@ expect_exit 0 "$PROGRAM" WMW --frame diamond --count 9223372036854775807 --size 
 expect_text out '</svg>'
 
 expect_prints_from 20 40 68 WMW
+expect_prints_from 12 13 13 EG --frame oval --no-swashes
 expect_prints_from 25 27 46 JE --pick 3 --finest 0.18
 
 expect_exit 3 "$PROGRAM" AB --out missing/sheet.svg
@@ -84,3 +85,4 @@ expect_text err 'two or three initials'
 
 expect_exit 0 "$PROGRAM" --help
 expect_text out usage
+expect_text out --no-swashes
