@@ -91,6 +91,14 @@ fn explain(refusal: Refusal) -> (u8, LogLine) {
   }
 }
 
+fn warn_of_swashes(request: Request) {
+  if request is :sheet_for(_, _, _) {
+    Log.line("monogram: no design without a swash prints at that size, so the sheet has swashes")
+  } else {
+    Log.line("monogram: every design for these initials has a swash, so the sheet has swashes")
+  }
+}
+
 fn draw(shown: [Numbered], request: Request, colors: Palette) -> Text {
   claim if request is :pick(_, job) {
     any sheet.by_itself(one, width, _) returned page {
@@ -206,6 +214,10 @@ fn main() -> u8 {
   page = draw(shown, request, colors)
   deliver(page, options.out?.path()) catch e {
     return io.report(3, "monogram: couldn't write the sheet: {e}")
+  }
+
+  if request.avoids_swashes() and shown.any(one => one.artwork.design.has_swash()) {
+    warn_of_swashes(request)
   }
 
   0

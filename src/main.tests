@@ -182,11 +182,19 @@ test "--no-swashes makes no difference to letters that have none, or to a pick" 
   })
 }
 
-test "initials that have nothing but swashes to show still get their sheet" with scenarios {
+test "initials that have nothing but swashes to show get their sheet, and a warning"
+    with scenarios {
   set_time_limit(120s)
-  request = each("LL", "JE --size 25", "JW --size 15")
+  (request, reason) = each(
+    ("LL", "every design for these initials has a swash"),
+    ("JE --size 25", "no design without a swash prints at that size"),
+    ("JW --size 15", "no design without a swash prints at that size"),
+  )
   with_tool(() => {
-    expect run_command("{request} --no-swashes") == CommandResult { stdout: artwork_for(request) }
+    expect run_command("{request} --no-swashes") == CommandResult {
+      stdout: artwork_for(request),
+      stderr: "monogram: {reason}, so the sheet has swashes\n",
+    }
   })
 }
 

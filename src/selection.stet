@@ -31,7 +31,7 @@ spec fn Request.could_use(self, number: Int, ranking: [Design]) -> Bool {
   }
 }
 
-spec fn Request.avoids_swashes(self) -> Bool {
+pub fn Request.avoids_swashes(self) -> Bool {
   self is :plain_sheet(_, :avoided) | :sheet_for(_, _, :avoided)
 }
 
