@@ -111,7 +111,11 @@ pub fn Design.new(proposed: Placement, frame: Frame) -> Design {
   Design { frame, placement, glyphs, weave: woven }
 }
 
-pub fn Design.has_swash(self) -> Bool { @placement.spots.any(spot => spot.form is :swash) }
+pub fn Design.has_swash(self) -> Bool {
+  claim result == not every spot in @placement.spots { spot.form == :roman }
+
+  @placement.spots.any(spot => spot.form is :swash)
+}
 
 // The shapes to fill for one of the letters.
 pub fn Design.ink(self, letter: Size) -> List<Polygon> {

@@ -39,6 +39,9 @@ Options is cli.Cli {
 }
 
 fn Options.request(self) -> Request {
+  // Swashes are avoided only if that was asked for, and never for a pick.
+  claim result.avoids_swashes() == (@no_swashes and @pick is none)
+
   swashes: Swashes = if @no_swashes { :avoided } else { :welcome }
   size = @size else return :plain_sheet(@count, swashes)
   job = Press { size, finest: @finest else press.usual_finest }
@@ -187,6 +190,14 @@ fn main() -> u8 {
   claim before deliver(page, _) { last draw(_, _, _) returned drawn and page == drawn }
   claim never uses files except [deliver]
   claim if result == 0 { deliver(_, _) returned _ }
+
+  // There's a warning just when a swash is delivered to somebody who asked for none.
+  claim if result == 0 {
+    any draw(shown, request, _) returned _ {
+      (warn_of_swashes(_) called)
+        == (request.avoids_swashes() and shown.any(one => one.artwork.design.has_swash()))
+    }
+  }
 
   // A refusal writes nothing.
   claim if result is 1 | 2 { deliver never called }

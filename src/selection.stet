@@ -82,8 +82,19 @@ pub fn choose(ranking: [Design], request: Request) -> List<Numbered> {
   require not ranking.is_empty()
 
   claim if succeeds { request.gets(result, ranking) }
+
+  // Nobody is refused for the sake of swashes.
   claim if fails {
-    every number in 1..ranking.size + 1 { not request.allows(number, ranking) }
+    every number in 1..ranking.size + 1 { not request.could_use(number, ranking) }
+  }
+
+  // Nor is anybody shown a swash that they didn't want, while there's a design without one.
+  claim if succeeds and request.avoids_swashes() {
+    every index, design in ranking {
+      if request.could_use(index + 1, ranking) and not design.has_swash() {
+        every one in result { not one.artwork.design.has_swash() }
+      }
+    }
   }
 
   // The size that a refusal names is the smallest whole one that would do.
@@ -109,6 +120,11 @@ pub fn choose(ranking: [Design], request: Request) -> List<Numbered> {
 }
 
 pub fn first_plain(ranking: [Design], count: Count, swashes: Swashes = :welcome) -> List<Numbered> {
+  claim if not ranking.is_empty() { Request.plain_sheet(count, swashes).gets(result, ranking) }
+  claim if swashes is :welcome {
+    identical(result.map(one => one.artwork.design), ranking[..min(count, ranking.size)])
+  }
+
   skips_swashes = swashes is :avoided and ranking.any(design => not design.has_swash())
   var shown = List<Numbered>()
   for index, design in ranking {
@@ -126,6 +142,17 @@ fn first_that_print(
   job: Press,
   swashes: Swashes = :welcome,
 ) -> List<Numbered> {
+  claim if succeeds { Request.sheet_for(count, job, swashes).gets(result, ranking) }
+  claim if succeeds {
+    every one in result { one.artwork.holds(job.finest_in(one.artwork.design.frame)) }
+  }
+
+  claim if fails {
+    fails Refusal.too_small(named)
+      and named == smallest_size(ranking, job.finest)
+      and every design in ranking { not prints(design, job) }
+  }
+
   skips_swashes = swashes is :avoided and ranking.any(design => {
     not design.has_swash() and job.finest_in(design.frame) <= artwork.coarsest_press(design)
   })
