@@ -3,6 +3,7 @@
 import cli
 import io
 import ./alphabet { Letter }
+import ./design { Design }
 import ./frame { Frame }
 import ./layout { Initials }
 import ./palette { Palette }
@@ -94,8 +95,9 @@ fn explain(refusal: Refusal) -> (u8, LogLine) {
   }
 }
 
-fn warn_of_swashes(request: Request) {
-  if request is :sheet_for(_, _, _) {
+// It blames the size only if there's a design without a swash for a larger one to print.
+fn warn_of_swashes(ranking: [Design]) {
+  if ranking.any(design => not design.has_swash()) {
     Log.line("monogram: no design without a swash prints at that size, so the sheet has swashes")
   } else {
     Log.line("monogram: every design for these initials has a swash, so the sheet has swashes")
@@ -228,7 +230,7 @@ fn main() -> u8 {
   }
 
   if request.avoids_swashes() and shown.any(one => one.artwork.design.has_swash()) {
-    warn_of_swashes(request)
+    warn_of_swashes(designs)
   }
 
   0
