@@ -73,6 +73,14 @@ expect_count out 'id="monogram-' 44
 expect_exit 0 "$PROGRAM" WMW --frame diamond --count 9223372036854775807 --size 70
 expect_text out '</svg>'
 
+# And without swashes, for letters that leave some designs, and for letters that leave none.
+expect_exit 0 "$PROGRAM" LA --count 9223372036854775807 --size 1000 --no-swashes
+expect_count out 'id="monogram-' 5
+[ ! -s err ] || { echo "a sheet with no swashes has a warning: $(cat err)"; exit 1; }
+expect_exit 0 "$PROGRAM" WHW --frame diamond --count 9223372036854775807 --size 70 --no-swashes
+expect_text out '</svg>'
+expect_text err 'the sheet has swashes'
+
 expect_prints_from 20 40 68 WMW
 expect_prints_from 12 13 13 EG --frame oval --no-swashes
 expect_prints_from 25 27 46 JE --pick 3 --finest 0.18
