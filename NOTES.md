@@ -48,6 +48,7 @@
 - A letter is stretched to between 0.62 and 1.6 times its natural width, and is at least 0.55 times
   as tall as the tallest. Some letters may appear with a swash, which gives them more to cross with.
 - The curled forms of J, L and T count as swashes. The hook of a J and the tail of a Q don't.
+- A refusal names the same size with --no-swashes as without it, even if only swashes print there.
 - Initials are A to Z, in either case. Any other letter, such as É, is refused. Spaces, full stops,
   & and + among them are ignored.
 - The oval is wider than it's tall. Unless --ink is given, the initials are navy, gold and wine red,

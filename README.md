@@ -14,6 +14,19 @@ and 1 if nothing could be woven or nothing prints at the size. A refusal writes 
 Each design is a group, such as `monogram-1`, with one path for each initial. The gaps where a
 stroke goes under are really cut out, so a design can be lifted from the sheet and printed in one ink.
 
+## A sheet without swashes
+
+    tmp/main EMH --frame oval --no-swashes --out emh.svg
+
+A swash is the curl that some letters have in one design and not in another. The hook of a J and the
+tail of a Q aren't swashes. `--no-swashes` passes over the designs in which any letter has one, and goes
+on to later ones, up to the count. They keep their numbers, so some may be skipped, and the sheet may be
+short. It works with the other options, and makes no difference to `--pick`.
+
+**If that would leave nothing, you get the usual sheet, with its swashes, and a warning.** Every design
+for LL, JE or HW has a swash. With `--size`, the same goes if only designs with swashes print, as for
+JW at 15 mm, and then a larger size may help. The warning goes to standard error, and it exits with 0.
+
 ## Printing at a real size
 
     tmp/main JE --size 25 --finest 0.18 --out je.svg
@@ -71,8 +84,13 @@ though two may share a middle. Look a design over before you offer it, since the
   that many. With a size, they're the first few that print, or the one that was picked. In the ranking,
   none scores higher than one before it, and every two differ by the set amount. How they're scored
   and compared is only tested.
-- No. N is made from the Nth design of that ranking, whatever the size, finest or inks. That its
-  repairs leave it looking the same, and keep the rules below, is only tested.
+- With `--no-swashes`, a sheet has the first few of those in which no letter has its swash form. Only if
+  there are none does it have the others, and just then is the warning called for. The option never
+  causes a refusal. That only the swash forms have curls, the warning's words, and that the repairs are
+  the same as without the option are only tested.
+- No. N is made from the Nth design of that ranking, whatever the size, finest or inks, and with or
+  without `--no-swashes`. That its repairs leave it looking the same, and keep the rules below, is only
+  tested.
 - A design that prints at some size prints at every larger one. A refusal for a size has found the
   smallest whole one at which the request would succeed, or that there's none up to 1000 mm. Both go by
   the limit that the program works out for each design. That it's the right limit, and the wording of
