@@ -77,44 +77,49 @@ though two may share a middle. Look a design over before you offer it, since the
 
 ## What's sure
 
+The search ranks the designs for your initials and frame, and a design's number is its place in that
+ranking.
+
 **Proved,** for every request:
-- Every design that's passed on to be drawn has the initials that were typed, in their order, and was
-  fitted to the frame that was asked for. That each initial is then drawn as itself is only tested.
-- Those designs are the first few of the search's ranking, as many as were asked for if there are
-  that many. With a size, they're the first few that print, or the one that was picked. In the ranking,
-  none scores higher than one before it, and every two differ by the set amount. How they're scored
-  and compared is only tested.
-- With `--no-swashes`, a sheet has the first few of those in which no letter has its swash form. Only if
-  there are none does it have the others, and just then is the warning called for. The option never
-  causes a refusal. That only the swash forms have curls, the warning's words, and that the repairs are
-  the same as without the option are only tested.
-- No. N is made from the Nth design of that ranking, whatever the size, finest or inks, and with or
-  without `--no-swashes`. That its repairs leave it looking the same, and keep the rules below, is only
-  tested.
-- A design that prints at some size prints at every larger one. A refusal for a size has found the
-  smallest whole one at which the request would succeed, or that there's none up to 1000 mm. Both go by
-  the limit that the program works out for each design. That it's the right limit, and the wording of
-  the message, are only tested.
-- Any two or three letters of the built-in alphabet are accepted, and searched for unless an option is
-  bad. If the search finds a design that the request allows, the SVG is handed over to be saved or
-  printed, and the request succeeds only if that did. A refusal writes no file. That the bytes end up
-  in the right file is only tested.
-- Each crossing that was found is woven, and has exactly one upper stroke, with another letter's
-  stroke below it. Among those crossings, every letter passes over at least once and under at least once.
-- No stroke goes under where the zone kept for its gap reaches a marked feature.
+- Every design has the initials that you typed, in their order, and the frame that you asked for.
+- No design scores higher than one before it, and no two are alike by the program's measure. How
+  they're scored and compared is only tested.
+- With no `--size` or `--no-swashes`, a sheet has the best designs, as many as you asked for if there
+  are that many.
+- With `--size`, a sheet has the first designs that print. With `--no-swashes`, it has the first of
+  those without a swash. With `--pick`, you get the design with that number. For these three, it's only
+  tested that the count, number, size and finest that you typed are the ones used to choose.
+- `--no-swashes` never causes a refusal. It shows swashes only if nothing else could be shown, and
+  warns just then. That a letter's plain form has no curl is only tested.
+- No. N is made from the same design, whatever the size, finest or inks, and with or without
+  `--no-swashes`.
+- A design that's accepted at some size is accepted at every larger one. A refusal for a size finds
+  the smallest whole one that would be accepted, or that there's none up to 1000 mm. Both go by a limit
+  that the program works out for each design. That it's the right limit is only tested.
+- Any two or three letters from A to Z are accepted. That good options, such as inks, are accepted is
+  only tested.
+- If the search finds a design that suits the request, the program tries to save or print it, and
+  succeeds only if that worked. A refusal writes no file.
+- Each crossing that was found has exactly one upper stroke, with another letter's stroke below it.
+  Every letter passes over at least once, and under at least once.
+- No stroke goes under at a part that's marked as an identifying feature.
 
 **Checked on every design as it's made,** with a proof that no design can skip the check:
-- The letters' middles go from left to right, and their uncut outlines are inside the frame.
-- For any two one-stem letters, the earlier one's stem is placed strictly to the left of the later
-  one's. That goes by the alphabet's table of stems. That the table has the right twelve letters, that
-  their ink is where it says, and that the order survives the sheet's rounding are only tested.
-- No crossing's measured angle is below 35°. No two crossings' zones overlap on a stroke, and no lower
-  stroke's zone reaches the serif or joint at its end.
-- For a size, the strokes' thickness, the paper around each letter and the border's parts are measured
-  against the finest. That they're measured rightly, and the length of the pieces, are only tested.
+- The letters' middles go from left to right, and the letters are inside the frame.
+- The stems of the one-stem letters go strictly from left to right. That goes by a table of where each
+  stem is. That the table is right, and that the order survives the sheet's rounding, are only tested.
+- No crossing is shallower than 35°. The room that's kept for each gap is clear of the other crossings
+  on its stroke, and of the serif or joint at each end.
+- With `--size`, the strokes, the paper around each letter and the border's parts are no finer than the
+  finest. If a design was accepted and its repairs then failed this check, the program would stop with
+  an error. That these are measured rightly, and that the pieces of a stroke are long enough, are only
+  tested.
 
-The proofs are about runs that don't panic. They stop at the geometry and at the SVG, and they'd hold
-if every placement were rejected.
+**Where the proofs stop.** They're about the designs that are chosen, in runs that don't crash, and
+they'd hold even if the search found nothing. It's only tested that the SVG shows those designs, with
+the right letters, numbers, colors and size, and ends up in the right file. So is the wording of each
+message, and the size that it names. So is that the repairs keep a design's look and the rules above,
+and are the same with `--no-swashes`.
 
 **Only tested:**
 - **The letters.** Each is compared with its picture in src/specimen.txt. Its marked features are
