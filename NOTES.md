@@ -1,10 +1,7 @@
 # Notes
 
 ## Open questions
-- **What should --no-swashes give when it would leave nothing?** Every design for LL, JE or HW has a
-  swash, and so does every one for JW that prints at 15 mm. The ticket doesn't speak of these, and
-  passing over them all would break rule 5. So they get the sheet that they'd get without the option,
-  with a warning. If a refusal would be better, rule 5 has to allow it.
+There are none.
 
 ## Rules that must always hold
 1. Every letter passes over another at least once, and under another at least once.
@@ -31,8 +28,9 @@
     unless rule 5 needs it: when every design has one, or at a size, every design that prints.
 
 ## Other rules
-- A crossing is shallow if it's below 35°. It's crowded if its gap would run into another crossing's,
-  or into a serif or a joint.
+- A crossing is shallow if it's below 35°, taken where the strokes' center lines cross. It's crowded if
+  its gap would run into another crossing's, or into a serif or a joint. A gap may stop just short of a
+  joint or another gap.
 - Each letter's identifying features are named in test/features.stet, and marked on its strokes in
   src/alphabet.stet. An O has none.
 - A feature is hidden if a gap would be cut in it, or if another letter touches it without crossing.

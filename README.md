@@ -108,8 +108,8 @@ ranking.
 - The letters' middles go from left to right, and the letters are inside the frame.
 - The stems of the one-stem letters go strictly from left to right. That goes by a table of where each
   stem is. That the table is right, and that the order survives the sheet's rounding, are only tested.
-- No crossing is shallower than 35°. The room that's kept for each gap is clear of the other crossings
-  on its stroke, and of the serif or joint at each end.
+- No crossing is shallower than 35° where the center lines cross. The room that's kept for each gap is
+  clear of the other crossings on its stroke, and of the serif or joint at each end.
 - With `--size`, the strokes, the paper around each letter and the border's parts are no finer than the
   finest. If a design was accepted and its repairs then failed this check, the program would stop with
   an error. That these are measured rightly, and that the pieces of a stroke are long enough, are only
