@@ -198,6 +198,17 @@ test "initials that have nothing but swashes to show get their sheet, and a warn
   })
 }
 
+test "a warning that every design has a swash names the frame that was used" with scenarios {
+  set_time_limit(120s)
+  (request, shape) = each(("VH", "round"), ("WM --frame oval", "oval"))
+  with_tool(() => {
+    reason = "every design for these initials in the {shape} frame has a swash"
+    expect run_command("{request} --no-swashes --out sheet.svg")
+      == CommandResult { stderr: "monogram: {reason}, so the sheet has swashes\n" }
+    expect read_file("sheet.svg") == artwork_for(request)
+  })
+}
+
 expect "{explain(:too_small(34)).1}".contains("prints from 34 mm")
 expect explain(:too_small(none)) is (1, message) and "{message}".contains("no size up to 1000 mm")
 
