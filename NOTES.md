@@ -26,6 +26,7 @@ There are none.
     and no refusal writes or changes a file.
 12. --no-swashes changes only which designs a sheet shows. It shows none that has a swash on any letter,
     unless rule 5 needs it: when every design has one, or at a size, every design that prints.
+13. It's said that every design in a frame has a swash only when that's true.
 
 ## Other rules
 - A crossing is shallow if it's below 35°, taken where the strokes' center lines cross. It's crowded if

@@ -24,8 +24,9 @@ on to later ones, up to the count. They keep their numbers, so some may be skipp
 short. It works with the other options, and makes no difference to `--pick`.
 
 **If that would leave nothing, you get the usual sheet, with its swashes, and a warning.** Every design
-for LL, JE or HW has a swash. With `--size`, the same goes if only designs with swashes print, as for
-JW at 15 mm, and then a larger size may help. The warning goes to standard error, and it exits with 0.
+for VH in the round frame has a swash. The warning names the frame, since another may do, as the oval
+does for VH. It doesn't try the others. With `--size`, there's also a warning if only designs with
+swashes print, as for JW at 15 mm. A warning goes to standard error, and it exits with 0.
 
 ## Printing at a real size
 

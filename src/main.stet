@@ -96,11 +96,12 @@ fn explain(refusal: Refusal) -> (u8, LogLine) {
 }
 
 // It blames the size only if there's a design without a swash for a larger one to print.
-fn warn_of_swashes(ranking: [Design]) {
+fn warn_of_swashes(ranking: [Design], shape: Frame) {
   if ranking.any(design => not design.has_swash()) {
     Log.line("monogram: no design without a swash prints at that size, so the sheet has swashes")
   } else {
-    Log.line("monogram: every design for these initials has a swash, so the sheet has swashes")
+    reason: LogLine = "every design for these initials in the {shape.name} frame has a swash"
+    Log.line("monogram: {reason}, so the sheet has swashes")
   }
 }
 
@@ -196,7 +197,7 @@ fn main() -> u8 {
   // There's a warning just when a swash is delivered to somebody who asked for none.
   claim if result == 0 {
     any draw(shown, request, _) returned _ {
-      (warn_of_swashes(_) called)
+      (warn_of_swashes(_, _) called)
         == (request.avoids_swashes() and shown.any(one => one.artwork.design.has_swash()))
     }
   }
@@ -230,7 +231,7 @@ fn main() -> u8 {
   }
 
   if request.avoids_swashes() and shown.any(one => one.artwork.design.has_swash()) {
-    warn_of_swashes(designs)
+    warn_of_swashes(designs, options.frame)
   }
 
   0

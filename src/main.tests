@@ -186,8 +186,8 @@ test "initials that have nothing but swashes to show get their sheet, and a warn
     with scenarios {
   set_time_limit(120s)
   (request, reason) = each(
-    ("LL", "every design for these initials has a swash"),
-    ("JE --size 25", "every design for these initials has a swash"),
+    ("LL", "every design for these initials in the round frame has a swash"),
+    ("JE --size 25", "every design for these initials in the round frame has a swash"),
     ("JW --size 15", "no design without a swash prints at that size"),
   )
   with_tool(() => {
