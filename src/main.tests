@@ -151,6 +151,7 @@ test "a sheet with no swashes goes on to later designs, and keeps their numbers"
     ("EMH --frame oval", "1 6 7 9 15 17"),
     ("LA", "1 10 13 20 35"),
     ("EG --frame oval --size 15", "1 2 4 7 16"),
+    ("JW --size 16", "6"),
   )
   with_tool(() => {
     drawn = monograms_on(artwork_for("{request} --no-swashes"))
@@ -185,15 +186,18 @@ test "--no-swashes makes no difference to letters that have none, or to a pick" 
 test "initials that have nothing but swashes to show get their sheet, and a warning"
     with scenarios {
   set_time_limit(120s)
-  (request, reason) = each(
-    ("LL", "every design for these initials in the round frame has a swash"),
-    ("JE --size 25", "every design for these initials in the round frame has a swash"),
-    ("JW --size 15", "no design without a swash prints at that size"),
+  frame_reason = "every design for these initials in the round frame has a swash"
+  size_reason = "no design without a swash prints at that size"
+  (request, reason, advice) = each(
+    ("LL", frame_reason, ""),
+    ("JE --size 25", frame_reason, ""),
+    ("JW --size 15", size_reason, "; one without prints from 16 mm"),
+    ("LP -f diamond --size 24.5 --finest 0.18", size_reason, "; one without prints from 31 mm"),
   )
   with_tool(() => {
     expect run_command("{request} --no-swashes") == CommandResult {
       stdout: artwork_for(request),
-      stderr: "monogram: {reason}, so the sheet has swashes\n",
+      stderr: "monogram: {reason}, so the sheet has swashes{advice}\n",
     }
   })
 }
@@ -206,6 +210,25 @@ test "a warning that every design has a swash names the frame that was used" wit
     expect run_command("{request} --no-swashes --out sheet.svg")
       == CommandResult { stderr: "monogram: {reason}, so the sheet has swashes\n" }
     expect read_file("sheet.svg") == artwork_for(request)
+  })
+}
+
+test "a refused sheet is told if the size that's named gives only swashes" with scenarios {
+  set_time_limit(120s)
+  (request, sizes) = each(
+    ("JW --no-swashes --size 12", "13 mm, or from 16 mm without a swash"),
+    ("JE --no-swashes --size 10", "13 mm, though only with a swash"),
+    ("EG --frame oval --no-swashes --size 12", "13 mm"),
+    ("JW --no-swashes --pick 3 --size 12", "13 mm"),
+    ("JW --size 12", "13 mm"),
+  )
+  with_tool(() => {
+    expect run_command("{request} --out sheet.svg") == CommandResult {
+      exit_code: 1,
+      stderr: "monogram: that's too fine for the press, but it prints from {sizes}\n",
+    }
+
+    expect read_file("sheet.svg") is none
   })
 }
 
