@@ -78,6 +78,19 @@ spec fn Request.succeeds_at(self, size: Int, ranking: [Design]) -> Bool {
   }
 }
 
+// Whether this is the smallest whole size at which a design without a swash prints. It's none if
+// there's no such size.
+spec fn is_first_without_swash(named: Int?, ranking: [Design], finest: Finest) -> Bool {
+  (if named is some(size) { prints_without_swash(size, ranking, finest) })
+    and every smaller in 5..(named else 1001) { not prints_without_swash(smaller, ranking, finest) }
+}
+
+spec fn prints_without_swash(size: Int, ranking: [Design], finest: Finest) -> Bool {
+  5 <= size <= 1000 and any design in ranking {
+    not design.has_swash() and prints(design, Press { size: F64(size), finest })
+  }
+}
+
 pub fn choose(ranking: [Design], request: Request) -> List<Numbered> {
   require not ranking.is_empty()
 
@@ -101,6 +114,11 @@ pub fn choose(ranking: [Design], request: Request) -> List<Numbered> {
   claim if fails Refusal.too_small(named) {
     (if named is some(size) { request.succeeds_at(size, ranking) })
       and every smaller in 5..(named else 1001) { not request.succeeds_at(smaller, ranking) }
+  }
+
+  // Nobody who wants no swashes is just sent to a size that has nothing else.
+  claim if fails Refusal.too_small(named) and request is :sheet_for(_, job, :avoided) {
+    is_first_without_swash(named, ranking, job.finest)
   }
 
   claim if fails Refusal.past_the_last(count) {

@@ -41,9 +41,52 @@ check_frames() {
   done
 }
 
+numbers_on_sheet() { grep -o 'id="monogram-[0-9]*"' sheet.svg; }
+
+sizes_named() { echo "$message" | grep -oE 'from [0-9]+ mm' | cut -d ' ' -f 2; }
+
+# The size that the message offers for a sheet without swashes, if it offers one.
+size_offered() { says 'only with a swash' || sizes_named | tail -n 1; }
+
+# Starts from a refusal. The size that's offered has to be the first that gives no swash and no
+# warning, and each message on the way has to offer it. If none is offered, no size may do.
+check_sizes() {
+  ask "$@" --size 5
+  [ "$code" = 1 ] || complain "nothing prints that small"
+  least=$(sizes_named | head -n 1) offered=$(size_offered)
+
+  if [ "$least" != "$offered" ]; then
+    ask "$@" --size "$least"
+    [ "$code" = 0 ] && says 'the sheet has swashes' || complain "only swashes were to print"
+    [ "$(size_offered)" = "$offered" ] || complain "the refusal offered '$offered'"
+  fi
+
+  ask "$@" --size 1000 --count 500
+  if [ -z "$offered" ]; then
+    says 'the sheet has swashes' || complain "it was said to print only with a swash"
+    return
+  fi
+
+  [ "$code" = 0 ] && [ -z "$message" ] || complain "it was said to print from $offered mm"
+  numbers_on_sheet > without_swash
+  ask "$@" --size "$offered"
+  [ "$code" = 0 ] && [ -z "$message" ] || complain "that size was offered"
+  if numbers_on_sheet | grep -qvxFf without_swash; then complain "its sheet has a swash"; fi
+
+  ask "$@" --size $((offered - 1))
+  [ "$(size_offered)" = "$offered" ] || complain "$offered mm was offered as the smallest"
+}
+
 # These letters are hard to weave without a swash, so the frame often decides it.
 for first in V W Y; do
   for second in H M V W; do
     check_frames "$first$second"
   done
+done
+
+# Between them, these have no swash at all, a swash in some designs, and one in every design.
+for initials in CO EG LP TE VM; do
+  check_sizes "$initials"
+  check_sizes "$initials" --frame oval --finest 0.37
+  check_sizes "$initials" --frame diamond --finest 1
 done
