@@ -26,7 +26,10 @@ There are none.
     and no refusal writes or changes a file.
 12. --no-swashes changes only which designs a sheet shows. It shows none that has a swash on any letter,
     unless rule 5 needs it: when every design has one, or at a size, every design that prints.
-13. It's said that every design in a frame has a swash only when that's true.
+13. It's said that every design in a frame has a swash, or that a sheet prints only with one, only when
+    that's true.
+14. When a design without a swash is said to print from some size, that size gives a sheet with no swash
+    and no warning, and one mm less doesn't.
 
 ## Other rules
 - A crossing is shallow if it's below 35°, taken where the strokes' center lines cross. It's crowded if
@@ -47,7 +50,7 @@ There are none.
 - A letter is stretched to between 0.62 and 1.6 times its natural width, and is at least 0.55 times
   as tall as the tallest. Some letters may appear with a swash, which gives them more to cross with.
 - The curled forms of J, L and T count as swashes. The hook of a J and the tail of a Q don't.
-- A refusal names the same size with --no-swashes as without it, even if only swashes print there.
+- "Every design" means every one that has a number, and not every placement that the search tried.
 - Initials are A to Z, in either case. Any other letter, such as É, is refused. Spaces, full stops,
   & and + among them are ignored.
 - The oval is wider than it's tall. Unless --ink is given, the initials are navy, gold and wine red,

@@ -26,7 +26,12 @@ short. It works with the other options, and makes no difference to `--pick`.
 **If that would leave nothing, you get the usual sheet, with its swashes, and a warning.** Every design
 for VH in the round frame has a swash. The warning names the frame, since another may do, as the oval
 does for VH. It doesn't try the others. With `--size`, there's also a warning if only designs with
-swashes print, as for JW at 15 mm. A warning goes to standard error, and it exits with 0.
+swashes print, as for JW at 15 mm. That one names the smallest whole size at which a design without a
+swash prints, if there's one up to 1000 mm. A warning goes to standard error, and it exits with 0.
+
+If nothing at all prints at your size, the sheet is refused as usual. Where the size that's named would
+give only swashes, the refusal goes on "or from 16 mm without a swash", or "though only with a swash"
+if no size up to 1000 mm would do.
 
 ## Printing at a real size
 
@@ -92,12 +97,17 @@ ranking.
   tested that the count, number, size and finest that you typed are the ones used to choose.
 - `--no-swashes` never causes a refusal. It shows swashes only if nothing else could be shown, and
   warns just then. That a letter's plain form has no curl is only tested.
+- The warning blames the frame that you asked for just when every design in it has a swash, and
+  otherwise blames the size.
 - No. N is made from the same design, whatever the size, finest or inks, and with or without
   `--no-swashes`.
 - A design that's accepted at some size is accepted at every larger one. A refusal for a size finds
   the smallest whole one that would be accepted, or that there's none up to 1000 mm. Both go by a limit
   that the program works out for each design. That it's the right limit is only tested.
-- Any two or three letters from A to Z are accepted. That good options, such as inks, are accepted is
+- By that same limit, a warning or a refusal for the size of a sheet with `--no-swashes` finds the
+  smallest whole size at which a design without a swash prints, or that there's none up to 1000 mm. The
+  sheet for that size has no swash, and one mm less is refused or has only swashes.
+ That good options, such as inks, are accepted is
   only tested.
 - If the search finds a design that suits the request, the program tries to save or print it, and
   succeeds only if that worked. A refusal writes no file.
@@ -136,6 +146,8 @@ and are the same with `--no-swashes`.
   is wider than it has to be or reaches a joint.
 - **That there's a design.** It's proved that a request with no size gets a sheet if `first_design`
   finds one, and that it does is tested, as in the table below.
+- **The messages about swashes.** test/advice.sh acts on them, for a sample of pairs: it tries the
+  frames that they blame and the sizes that they offer.
 - **The SVG.** It's read back for its shapes, colors, border, captions, spacing and size in mm, and for
   the order of its stems.
 - **The weave's evenness,** against the best of all possible weaves, and **the score,** on a few plain

@@ -9,7 +9,7 @@ import ./layout { Initials }
 import ./palette { Palette }
 import ./press { Press }
 import ./search
-import ./selection { Count, Refusal, Request, Swashes }
+import ./selection { Count, Refusal, Request, SwashCause, Swashes }
 import ./sheet { Numbered }
 
 // Weaves two or three initials together, and writes an SVG sheet of the best designs.
@@ -88,21 +88,31 @@ fn read_colors(ink: Text?, initials: Initials) -> Palette {
 
 // Returns the exit code and the message.
 fn explain(refusal: Refusal) -> (u8, LogLine) {
+  too_fine: LogLine = "that's too fine for the press"
   match refusal {
-    :too_small(some(size)) => (1, "that's too fine for the press, but it prints from {size} mm")
-    :too_small(none) => (1, "that's too fine for the press, and no size up to 1000 mm would do")
+    :too_small(some(size)) => (1, "{too_fine}, but it prints from {size} mm")
+    :too_small(none) => (1, "{too_fine}, and no size up to 1000 mm would do")
+    :swashes_print_first(size, some(larger)) =>
+      (1, "{too_fine}, but it prints from {size} mm, or from {larger} mm without a swash")
+    :swashes_print_first(size, none) =>
+      (1, "{too_fine}, but it prints from {size} mm, though only with a swash")
     :past_the_last(count) => (2, "--pick is past the last design: there are {count} in all")
   }
 }
 
-// It blames the size only if there's a design without a swash for a larger one to print.
-fn warn_of_swashes(ranking: [Design], shape: Frame) {
-  if ranking.any(design => not design.has_swash()) {
-    Log.line("monogram: no design without a swash prints at that size, so the sheet has swashes")
-  } else {
-    reason: LogLine = "every design for these initials in the {shape.name} frame has a swash"
-    Log.line("monogram: {reason}, so the sheet has swashes")
+fn swash_warning(cause: SwashCause, shape: Frame) -> LogLine {
+  outcome: LogLine = "so the sheet has swashes"
+  at_that_size: LogLine = "no design without a swash prints at that size, {outcome}"
+  match cause {
+    :in_every_design =>
+      "every design for these initials in the {shape.name} frame has a swash, {outcome}"
+    :too_small(some(size)) => "{at_that_size}; one without prints from {size} mm"
+    :too_small(none) => at_that_size
   }
+}
+
+fn warn_of_swashes(cause: SwashCause, shape: Frame) {
+  Log.line("monogram: {swash_warning(cause, shape)}")
 }
 
 fn draw(shown: [Numbered], request: Request, colors: Palette) -> Text {
@@ -202,6 +212,18 @@ fn main() -> u8 {
     }
   }
 
+  // What it says is true of the frame and the finest that were asked for.
+  claim before warn_of_swashes(cause, shape) {
+    any cli.read<Options>(_, _, _, _, _) returned asked {
+      shape == asked.frame and any search.best_designs(_, _) returned best {
+        (cause is :in_every_design) == (every design in best { design.has_swash() })
+          and any selection.cause_of_swashes(ranking, request) returned found {
+            identical((ranking, request, found), (best, asked.request(), cause))
+          }
+      }
+    }
+  }
+
   // A refusal writes nothing.
   claim if result is 1 | 2 { deliver never called }
 
@@ -231,7 +253,7 @@ fn main() -> u8 {
   }
 
   if request.avoids_swashes() and shown.any(one => one.artwork.design.has_swash()) {
-    warn_of_swashes(designs, options.frame)
+    warn_of_swashes(selection.cause_of_swashes(designs, request), options.frame)
   }
 
   0

@@ -16,7 +16,12 @@ pub type Request =
 
 pub type Refusal =
   | too_small(prints_from: Int?)  // It would succeed from this whole size, if there is one.
+  // It's too small, and the first size that would succeed has only the swashes that it avoids.
+  | swashes_print_first(prints_from: Int, without_swash_from: Int?)
   | past_the_last(design_count: Size)
+
+// Why a sheet has swashes, though they were to be avoided.
+pub type SwashCause = in_every_design | too_small(without_swash_from: Int?)
 
 spec fn prints(design: Design, job: Press) -> Bool {
   job.finest_in(design.frame) <= artwork.coarsest_press(design)
@@ -121,6 +126,14 @@ pub fn choose(ranking: [Design], request: Request) -> List<Numbered> {
     is_first_without_swash(named, ranking, job.finest)
   }
 
+  // They're told that size, and then the larger one that has a design without, if there is one.
+  claim if fails Refusal.swashes_print_first(size, larger) {
+    request is :sheet_for(_, job, :avoided)
+      and size == smallest_size(ranking, job.finest)
+      and larger == smallest_without_swash(ranking, job.finest)
+      and size < (larger else 1001)
+  }
+
   claim if fails Refusal.past_the_last(count) {
     count == ranking.size and request is :pick(number, _) and number > count
   }
@@ -132,7 +145,11 @@ pub fn choose(ranking: [Design], request: Request) -> List<Numbered> {
 
   match request {
     :plain_sheet(count, swashes) => first_plain(ranking, count, swashes)
-    :sheet_for(count, job, swashes) => first_that_print(ranking, count, job, swashes)
+    :sheet_for(count, job, swashes) => {
+      shown = first_that_print(ranking, count, job, swashes)
+      if shown.is_empty() { fail sheet_refusal(ranking, job.finest, swashes) }
+      shown
+    }
     :pick(number, job) => [picked(ranking, number, job)]
   }
 }
@@ -160,15 +177,10 @@ fn first_that_print(
   job: Press,
   swashes: Swashes = :welcome,
 ) -> List<Numbered> {
-  claim if succeeds { Request.sheet_for(count, job, swashes).gets(result, ranking) }
-  claim if succeeds {
-    every one in result { one.artwork.holds(job.finest_in(one.artwork.design.frame)) }
-  }
-
-  claim if fails {
-    fails Refusal.too_small(named)
-      and named == smallest_size(ranking, job.finest)
-      and every design in ranking { not prints(design, job) }
+  claim if not result.is_empty() { Request.sheet_for(count, job, swashes).gets(result, ranking) }
+  claim every one in result { one.artwork.holds(job.finest_in(one.artwork.design.frame)) }
+  claim if result.is_empty() {
+    every design in ranking { not prints(design, job) }
   }
 
   skips_swashes = swashes is :avoided and ranking.any(design => {
@@ -177,6 +189,14 @@ fn first_that_print(
 
   var shown = List<Numbered>()
   for index, design in ranking {
+    invariant every one in shown { one.number <= index }
+    invariant every next in 1..shown.size { shown[next - 1].number < shown[next].number }
+    invariant every at in 0..index {
+      if prints(ranking[at], job) and not (skips_swashes and ranking[at].has_swash()) {
+        any one in shown { one.number == at + 1 }
+      }
+    }
+
     if shown.size == count { break }
     if skips_swashes and design.has_swash() { continue }
     if Artwork.repaired(design, job.finest_in(design.frame)) is some(made) {
@@ -184,9 +204,29 @@ fn first_that_print(
     }
   }
 
-  if shown.is_empty() { fail Refusal.too_small(smallest_size(ranking, job.finest)) }
-
   shown
+}
+
+fn sheet_refusal(ranking: [Design], finest: Finest, swashes: Swashes) -> Refusal {
+  least = smallest_size(ranking, finest)
+  as_asked = if swashes is :avoided { smallest_without_swash(ranking, finest) } else { least }
+  if least is some(size) and as_asked != least { return :swashes_print_first(size, as_asked) }
+  :too_small(least)
+}
+
+// This is for a request that was given swashes in spite of avoiding them.
+pub fn cause_of_swashes(ranking: [Design], request: Request) -> SwashCause {
+  claim (result is :in_every_design)
+    == (request is not :sheet_for(_, _, _) or every design in ranking { design.has_swash() })
+  claim if result is :too_small(named) {
+    request is :sheet_for(_, job, _) and is_first_without_swash(named, ranking, job.finest)
+  }
+
+  if request is :sheet_for(_, job, _) and ranking.any(design => not design.has_swash()) {
+    :too_small(smallest_without_swash(ranking, job.finest))
+  } else {
+    :in_every_design
+  }
 }
 
 fn picked(ranking: [Design], number: Count, job: Press) -> Numbered {
@@ -216,9 +256,35 @@ fn smallest_size(designs: [Design], finest: Finest) -> Int? {
   none
 }
 
+fn smallest_without_swash(ranking: [Design], finest: Finest) -> Int? {
+  claim is_first_without_swash(result, ranking, finest)
+
+  smallest_size(ranking.filter(design => not design.has_swash()), finest)
+}
+
 // A design that prints at some size prints at every larger one.
 pub proof fn larger_prints_too(design: Design, small: Press, large: Press) {
   require small.size <= large.size, identical(small.finest, large.finest)
 
   claim if prints(design, small) { prints(design, large) }
+}
+
+// The size that's named gives a sheet with no swash, and one mm less doesn't.
+pub proof fn named_size_gives_no_swash(
+  shown: [Numbered],
+  ranking: [Design],
+  count: Count,
+  job: Press,
+  named: Int,
+) {
+  require is_first_without_swash(named, ranking, job.finest)
+  require Request.sheet_for(count, job, :avoided).gets(shown, ranking)
+
+  claim if identical(job.size, F64(named)) {
+    every one in shown { not one.artwork.design.has_swash() }
+  }
+
+  claim if identical(job.size, F64(named - 1)) {
+    every one in shown { one.artwork.design.has_swash() }
+  }
 }

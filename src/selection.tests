@@ -8,7 +8,7 @@ fn numbers_at(
   finest: F64,
   swashes: Swashes = :welcome,
 ) -> List<Int> {
-  first_that_print(ranking, count, Press { size, finest }, swashes).map(one => one.number)
+  choose(ranking, :sheet_for(count, Press { size, finest }, swashes)).map(one => one.number)
 }
 
 test "a sheet has the first designs that print, and a larger size loses none of them" {
@@ -74,7 +74,7 @@ test "avoiding swashes gives what's left of a long sheet, with the same numbers 
 test "swashes are shown only at the sizes where nothing else prints" {
   set_time_limit(120s)
   ranking = search.best_designs([:j, :w], :round)
-  expect numbers_at(ranking, 6, 12.0, 0.15, :avoided) fails :too_small(some(13))
+  expect numbers_at(ranking, 6, 12.0, 0.15, :avoided) fails :swashes_print_first(13, some(16))
   expect numbers_at(ranking, 6, 13.0, 0.15, :avoided) == [3]
   expect numbers_at(ranking, 6, 15.0, 0.15, :avoided) == numbers_at(ranking, 6, 15.0, 0.15)
   expect numbers_at(ranking, 6, 17.0, 0.15, :avoided) == [6]
@@ -82,3 +82,4 @@ test "swashes are shown only at the sizes where nothing else prints" {
 }
 
 expect smallest_size([], 0.15) is none
+expect sheet_refusal([], 0.15, :avoided) == :too_small(none)
