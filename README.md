@@ -18,10 +18,12 @@ stroke goes under are really cut out, so a design can be lifted from the sheet a
 
     tmp/main EMH --frame oval --no-swashes --out emh.svg
 
-A swash is the curl that some letters have in one design and not in another. The hook of a J and the
-tail of a Q aren't swashes. `--no-swashes` passes over the designs in which any letter has one, and goes
-on to later ones, up to the count. They keep their numbers, so some may be skipped, and the sheet may be
-short. It works with the other options, and makes no difference to `--pick`.
+A swash is the curl that some letters, such as J, L and T, have in one design and not in another. It
+gives them more to cross with. The hook of a J and the tail of a Q aren't swashes.
+
+`--no-swashes` passes over the designs in which any letter has one, and goes on to later ones, up to
+the count. They keep their numbers, so some may be skipped, and the sheet may be short. It works with
+the other options, and makes no difference to `--pick`.
 
 **If that would leave nothing, you get the usual sheet, with its swashes, and a warning.** Every design
 for VH in the round frame has a swash. The warning names the frame, since another may do, as the oval
