@@ -44,9 +44,9 @@ fn Options.request(self) -> Request {
   claim result.avoids_swashes() == (@no_swashes and @pick is none)
 
   swashes: Swashes = if @no_swashes { :avoided } else { :welcome }
-  size = @size else return :plain_sheet(@count, swashes)
+  size = @size else return :sheet(@count, none, swashes)
   job = Press { size, finest: @finest else press.usual_finest }
-  if @pick is some(number) { :pick(number, job) } else { :sheet_for(@count, job, swashes) }
+  if @pick is some(number) { :pick(number, job) } else { :sheet(@count, job, swashes) }
 }
 
 table BadInitials | message: LogLine {
@@ -125,7 +125,7 @@ fn draw(shown: [Numbered], request: Request, colors: Palette) -> Text {
   }
 
   match request {
-    :plain_sheet(_, _) | :sheet_for(_, _, _) => sheet.svg(shown, colors)
+    :sheet(_, _, _) => sheet.svg(shown, colors)
     :pick(_, job) => sheet.by_itself(shown[0], job.size, colors)
   }
 }

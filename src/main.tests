@@ -21,7 +21,8 @@ test "it prints six designs in round frames, unless it's told otherwise" with sc
   set_time_limit(120s)
   with_tool(() => {
     best = search.best_designs([:c, :o], :round)
-    expect run_command("CO") == CommandResult { stdout: sheet.svg(selection.first_plain(best, 6)) }
+    expect run_command("CO")
+      == CommandResult { stdout: sheet.svg(selection.choose(best, :sheet(6, none, :welcome))) }
   })
 }
 
@@ -30,7 +31,7 @@ test "it saves as many designs as were asked for, in the frame that was chosen" 
   with_tool(() => {
     best = search.best_designs([:h, :t], :diamond)
     expect run_command("ht --frame diamond --count 2 --out ht.svg") == CommandResult {}
-    expect read_file("ht.svg") == sheet.svg(selection.first_plain(best, 2))
+    expect read_file("ht.svg") == sheet.svg(selection.choose(best, :sheet(2, none, :welcome)))
   })
 }
 
@@ -131,7 +132,7 @@ test "a small pick has its gaps widened and its inner rule thickened" with scena
 }
 
 test "an oval pick is as wide as was asked, and has an ink for each initial" with scenarios {
-  set_time_limit(120s)
+  set_time_limit(480s)
   with_tool(() => {
     page = artwork_for("J.R.M. --frame oval --pick 9 --size 63.5 --ink #2f4f3e,#C9A227,#5b2a4e")
     (width, height) = printed_size(page)

@@ -9,10 +9,7 @@ pub type Count = Int where it >= 1, "has to be at least 1"
 // They're only avoided while that leaves a design to show, since any initials get a monogram.
 pub type Swashes = welcome | avoided
 
-pub type Request =
-  | plain_sheet(Count, Swashes)
-  | sheet_for(Count, Press, Swashes)
-  | pick(number: Count, Press)
+pub type Request = sheet(Count, Press?, Swashes) | pick(number: Count, Press)
 
 pub type Refusal =
   | too_small(prints_from: Int?)  // It would succeed from this whole size, if there is one.
@@ -27,30 +24,39 @@ spec fn prints(design: Design, job: Press) -> Bool {
   job.finest_in(design.frame) <= artwork.coarsest_press(design)
 }
 
-// Whether the request may be given the design that has this number, leaving swashes aside.
-spec fn Request.could_use(self, number: Int, ranking: [Design]) -> Bool {
-  1 <= number <= ranking.size and match self {
-    :plain_sheet(_, _) => true
-    :sheet_for(_, job, _) => prints(ranking[number - 1], job)
-    :pick(wanted, job) => number == wanted and prints(ranking[number - 1], job)
+// It's none for a sheet that has no size.
+pub fn Request.job(self) -> Press? {
+  match self {
+    :sheet(_, job, _) => job
+    :pick(_, job) => job
   }
 }
 
-pub fn Request.avoids_swashes(self) -> Bool {
-  self is :plain_sheet(_, :avoided) | :sheet_for(_, _, :avoided)
+pub fn Request.avoids_swashes(self) -> Bool { self is :sheet(_, _, :avoided) }
+
+// Whether the design that has this number meets what the request insists on: it's the one that was
+// picked, if any was, and it prints at the size, if there's one.
+spec fn Request.is_met_by(self, number: Int, ranking: [Design]) -> Bool {
+  1 <= number <= ranking.size
+    and (if self is :pick(wanted, _) { number == wanted })
+    and if @job() is some(job) { prints(ranking[number - 1], job) }
 }
 
-// Whether the request may be given the design that has this number.
+// Avoiding swashes is only a preference. A design is passed over for its swash just when another
+// that meets the request has none.
+spec fn Request.passes_over(self, design: Design, ranking: [Design]) -> Bool {
+  @avoids_swashes()
+    and design.has_swash()
+    and any index, other in ranking { not other.has_swash() and @is_met_by(index + 1, ranking) }
+}
+
 spec fn Request.allows(self, number: Int, ranking: [Design]) -> Bool {
-  @could_use(number, ranking)
-    and if @avoids_swashes() and ranking[number - 1].has_swash() {
-      every index, other in ranking { other.has_swash() or not @could_use(index + 1, ranking) }
-    }
+  @is_met_by(number, ranking) and not @passes_over(ranking[number - 1], ranking)
 }
 
 spec fn Request.most(self) -> Int {
   match self {
-    :plain_sheet(count, _) | :sheet_for(count, _, _) => count
+    :sheet(count, _, _) => count
     :pick(_, _) => 1
   }
 }
@@ -74,8 +80,8 @@ pub spec fn Request.gets(self, shown: [Numbered], ranking: [Design]) -> Bool {
 // Whether the request would be given anything, if it were for this size.
 spec fn Request.succeeds_at(self, size: Int, ranking: [Design]) -> Bool {
   5 <= size <= 1000 and match self {
-    :plain_sheet(_, _) => true
-    :sheet_for(_, job, _) => any design in ranking {
+    :sheet(_, none, _) => true
+    :sheet(_, some(job), _) => any design in ranking {
       prints(design, Press { ..job, size: F64(size) })
     }
     :pick(number, job) =>
@@ -103,13 +109,13 @@ pub fn choose(ranking: [Design], request: Request) -> List<Numbered> {
 
   // Nobody is refused for the sake of swashes.
   claim if fails {
-    every number in 1..ranking.size + 1 { not request.could_use(number, ranking) }
+    every number in 1..ranking.size + 1 { not request.is_met_by(number, ranking) }
   }
 
   // Nor is anybody shown a swash that they didn't want, while there's a design without one.
   claim if succeeds and request.avoids_swashes() {
     every index, design in ranking {
-      if request.could_use(index + 1, ranking) and not design.has_swash() {
+      if request.is_met_by(index + 1, ranking) and not design.has_swash() {
         every one in result { not one.artwork.design.has_swash() }
       }
     }
@@ -122,13 +128,13 @@ pub fn choose(ranking: [Design], request: Request) -> List<Numbered> {
   }
 
   // Nobody who wants no swashes is just sent to a size that has nothing else.
-  claim if fails Refusal.too_small(named) and request is :sheet_for(_, job, :avoided) {
+  claim if fails Refusal.too_small(named) and request is :sheet(_, some(job), :avoided) {
     is_first_without_swash(named, ranking, job.finest)
   }
 
   // They're told that size, and then the larger one that has a design without, if there is one.
   claim if fails Refusal.swashes_print_first(size, larger) {
-    request is :sheet_for(_, job, :avoided)
+    request is :sheet(_, some(job), :avoided)
       and size == smallest_size(ranking, job.finest)
       and larger == smallest_without_swash(ranking, job.finest)
       and size < (larger else 1001)
@@ -139,72 +145,84 @@ pub fn choose(ranking: [Design], request: Request) -> List<Numbered> {
   }
 
   // Nothing that's given for a size has skipped the check for that size.
-  claim if succeeds and request is :sheet_for(_, job, _) | :pick(_, job) {
+  claim if succeeds and request.job() is some(job) {
     every one in result { one.artwork.holds(job.finest_in(one.artwork.design.frame)) }
   }
 
   match request {
-    :plain_sheet(count, swashes) => first_plain(ranking, count, swashes)
-    :sheet_for(count, job, swashes) => {
-      shown = first_that_print(ranking, count, job, swashes)
-      if shown.is_empty() { fail sheet_refusal(ranking, job.finest, swashes) }
+    :sheet(count, job, swashes) => {
+      shown = first_allowed(ranking, count, job, swashes)
+      if shown.is_empty() and job is some(refused) {
+        fail sheet_refusal(ranking, refused.finest, swashes)
+      }
+
       shown
     }
     :pick(number, job) => [picked(ranking, number, job)]
   }
 }
 
-pub fn first_plain(ranking: [Design], count: Count, swashes: Swashes = :welcome) -> List<Numbered> {
-  claim if not ranking.is_empty() { Request.plain_sheet(count, swashes).gets(result, ranking) }
-  claim if swashes is :welcome {
+fn first_allowed(ranking: [Design], count: Count, job: Press?, swashes: Swashes) -> List<Numbered> {
+  claim if not result.is_empty() { Request.sheet(count, job, swashes).gets(result, ranking) }
+  claim if result.is_empty() {
+    every design in ranking { not can_draw(design, job) }
+  }
+
+  claim if job is none and swashes is :welcome {
     identical(result.map(one => one.artwork.design), ranking[..min(count, ranking.size)])
   }
 
-  skips_swashes = swashes is :avoided and ranking.any(design => not design.has_swash())
-  var shown = List<Numbered>()
-  for index, design in ranking {
-    if shown.size == count { break }
-    if skips_swashes and design.has_swash() { continue }
-    shown.push(Numbered { number: index + 1, artwork: Artwork.plain(design) })
+  claim if job is some(sized) {
+    every one in result { one.artwork.holds(sized.finest_in(one.artwork.design.frame)) }
   }
 
-  shown
-}
-
-fn first_that_print(
-  ranking: [Design],
-  count: Count,
-  job: Press,
-  swashes: Swashes = :welcome,
-) -> List<Numbered> {
-  claim if not result.is_empty() { Request.sheet_for(count, job, swashes).gets(result, ranking) }
-  claim every one in result { one.artwork.holds(job.finest_in(one.artwork.design.frame)) }
-  claim if result.is_empty() {
-    every design in ranking { not prints(design, job) }
-  }
-
-  skips_swashes = swashes is :avoided and ranking.any(design => {
-    not design.has_swash() and job.finest_in(design.frame) <= artwork.coarsest_press(design)
-  })
-
+  skips_swashes =
+    swashes is :avoided and ranking.any(design => not design.has_swash() and can_draw(design, job))
   var shown = List<Numbered>()
   for index, design in ranking {
-    invariant every one in shown { one.number <= index }
+    invariant if job is none and swashes is :welcome {
+      identical(shown.map(one => one.artwork.design), ranking[..index])
+    }
+
+    invariant every one in shown {
+      1 <= one.number <= index and identical(one.artwork.design, ranking[one.number - 1])
+    }
+
+    invariant every one in shown {
+      can_draw(one.artwork.design, job) and not (skips_swashes and one.artwork.design.has_swash())
+    }
+
     invariant every next in 1..shown.size { shown[next - 1].number < shown[next].number }
     invariant every at in 0..index {
-      if prints(ranking[at], job) and not (skips_swashes and ranking[at].has_swash()) {
+      if can_draw(ranking[at], job) and not (skips_swashes and ranking[at].has_swash()) {
         any one in shown { one.number == at + 1 }
       }
     }
 
     if shown.size == count { break }
     if skips_swashes and design.has_swash() { continue }
-    if Artwork.repaired(design, job.finest_in(design.frame)) is some(made) {
+    if artwork_for(design, job) is some(made) {
       shown.push(Numbered { number: index + 1, artwork: made })
     }
   }
 
   shown
+}
+
+// Whether `artwork_for` would return any, without the cost of making it.
+fn can_draw(design: Design, job: Press?) -> Bool {
+  claim result == if job is some(sized) { prints(design, sized) }
+
+  sized = job else return true
+  sized.finest_in(design.frame) <= artwork.coarsest_press(design)
+}
+
+fn artwork_for(design: Design, job: Press?) -> Artwork? {
+  claim (result is not none) == can_draw(design, job)
+  claim if result is some(made) { identical(made.design, design) }
+
+  sized = job else return Artwork.plain(design)
+  Artwork.repaired(design, sized.finest_in(design.frame))
 }
 
 fn sheet_refusal(ranking: [Design], finest: Finest, swashes: Swashes) -> Refusal {
@@ -217,12 +235,12 @@ fn sheet_refusal(ranking: [Design], finest: Finest, swashes: Swashes) -> Refusal
 // This is for a request that was given swashes in spite of avoiding them.
 pub fn cause_of_swashes(ranking: [Design], request: Request) -> SwashCause {
   claim (result is :in_every_design)
-    == (request is not :sheet_for(_, _, _) or every design in ranking { design.has_swash() })
+    == (request is not :sheet(_, some(_), _) or every design in ranking { design.has_swash() })
   claim if result is :too_small(named) {
-    request is :sheet_for(_, job, _) and is_first_without_swash(named, ranking, job.finest)
+    request is :sheet(_, some(job), _) and is_first_without_swash(named, ranking, job.finest)
   }
 
-  if request is :sheet_for(_, job, _) and ranking.any(design => not design.has_swash()) {
+  if request is :sheet(_, some(job), _) and ranking.any(design => not design.has_swash()) {
     :too_small(smallest_without_swash(ranking, job.finest))
   } else {
     :in_every_design
@@ -278,7 +296,7 @@ pub proof fn named_size_gives_no_swash(
   named: Int,
 ) {
   require is_first_without_swash(named, ranking, job.finest)
-  require Request.sheet_for(count, job, :avoided).gets(shown, ranking)
+  require Request.sheet(count, job, :avoided).gets(shown, ranking)
 
   claim if identical(job.size, F64(named)) {
     every one in shown { not one.artwork.design.has_swash() }

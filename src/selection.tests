@@ -8,7 +8,7 @@ fn numbers_at(
   finest: F64,
   swashes: Swashes = :welcome,
 ) -> List<Int> {
-  choose(ranking, :sheet_for(count, Press { size, finest }, swashes)).map(one => one.number)
+  choose(ranking, :sheet(count, Press { size, finest }, swashes)).map(one => one.number)
 }
 
 test "a sheet has the first designs that print, and a larger size loses none of them" {
@@ -39,7 +39,7 @@ test "a design prints from the size that its refusal names, and not from one mm 
 test "a pick is the artwork that a sheet has under that number" {
   set_time_limit(120s)
   (ranking, job) = (search.best_designs([:j, :e], :round), Press { size: 25.0, finest: 0.18 })
-  for shown in choose(ranking, :sheet_for(99, job, :welcome)) {
+  for shown in choose(ranking, :sheet(99, job, :welcome)) {
     expect choose(ranking, :pick(shown.number, job)) == [shown]
     expect shown.artwork.design == ranking[shown.number - 1]
   }
@@ -61,12 +61,12 @@ test "avoiding swashes gives what's left of a long sheet, with the same numbers 
   set_time_limit(120s)
   ranking = search.best_designs([:j, :w], each(Frame.all)).first_items(12)
   for count in [1, 3, 99] {
-    expect choose(ranking, :plain_sheet(count, :avoided))
-      == struck_out(choose(ranking, :plain_sheet(99, :welcome))).first_items(count)
+    expect choose(ranking, :sheet(count, none, :avoided))
+      == struck_out(choose(ranking, :sheet(99, none, :welcome))).first_items(count)
     for size in [20.0, 25.0, 60.0] {
       job = Press { size, finest: 0.15 }
-      expect choose(ranking, :sheet_for(count, job, :avoided))
-        == struck_out(choose(ranking, :sheet_for(99, job, :welcome))).first_items(count)
+      expect choose(ranking, :sheet(count, job, :avoided))
+        == struck_out(choose(ranking, :sheet(99, job, :welcome))).first_items(count)
     }
   }
 }

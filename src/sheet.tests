@@ -4,7 +4,9 @@ import ./search
 import ./selection
 import /test/proofreading { lone_monogram, monograms_on, paper_size }
 
-fn plain_sheet(designs: [Design]) -> Text { svg(selection.first_plain(designs, designs.size)) }
+fn plain_sheet(designs: [Design]) -> Text {
+  svg(selection.choose(designs, :sheet(designs.size, none, :welcome)))
+}
 
 test "the sheet draws each initial's ink exactly as it was cut" {
   made = search.first_design([:j, :q, :a], each(Frame.all)) else panic("they can be woven")
@@ -43,7 +45,10 @@ test "the initials are navy, gold and wine red, in that order" {
 test "the initials have the inks that were chosen, and the border has the first" {
   made = search.first_design([:j, :q, :a], each(Frame.all)) else panic("they can be woven")
   drawn = monograms_on(
-    svg(selection.first_plain([made], 1), Palette.read("#2f4f3e,#C9A227,#5b2a4e", 3))
+    svg(
+      selection.choose([made], :sheet(1, none, :welcome)),
+      Palette.read("#2f4f3e,#C9A227,#5b2a4e", 3),
+    )
   )[0]
   expect drawn.initials.map(initial => initial.color) == ["#2f4f3e", "#C9A227", "#5b2a4e"]
   expect drawn.border_colors == ["#2f4f3e", "#2f4f3e", "#2f4f3e"]
