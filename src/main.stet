@@ -2,6 +2,7 @@
 //   [--ink COLORS] [--no-swashes] [--out FILE]
 import cli
 import io
+import ./advice { Refusal, WithoutSwash }
 import ./alphabet { Letter }
 import ./design { Design }
 import ./frame { Frame }
@@ -9,7 +10,7 @@ import ./layout { Initials }
 import ./palette { Palette }
 import ./press { Press }
 import ./search
-import ./selection { Count, Refusal, Request, SwashCause, Swashes }
+import ./selection { Count, Request, Swashes }
 import ./sheet { Numbered }
 
 // Weaves two or three initials together, and writes an SVG sheet of the best designs.
@@ -90,28 +91,28 @@ fn read_colors(ink: Text?, initials: Initials) -> Palette {
 fn explain(refusal: Refusal) -> (u8, LogLine) {
   too_fine: LogLine = "that's too fine for the press"
   match refusal {
-    :too_small(some(size)) => (1, "{too_fine}, but it prints from {size} mm")
-    :too_small(none) => (1, "{too_fine}, and no size up to 1000 mm would do")
-    :swashes_print_first(size, some(larger)) =>
+    :too_small(size, none) => (1, "{too_fine}, but it prints from {size} mm")
+    :too_small(size, some(:prints_from(larger))) =>
       (1, "{too_fine}, but it prints from {size} mm, or from {larger} mm without a swash")
-    :swashes_print_first(size, none) =>
+    :too_small(size, some(:never_prints | :no_such_design)) =>
       (1, "{too_fine}, but it prints from {size} mm, though only with a swash")
+    :never_prints => (1, "{too_fine}, and no size up to 1000 mm would do")
     :past_the_last(count) => (2, "--pick is past the last design: there are {count} in all")
   }
 }
 
-fn swash_warning(cause: SwashCause, shape: Frame) -> LogLine {
+fn swash_warning(cause: WithoutSwash, shape: Frame) -> LogLine {
   outcome: LogLine = "so the sheet has swashes"
   at_that_size: LogLine = "no design without a swash prints at that size, {outcome}"
   match cause {
-    :in_every_design =>
+    :no_such_design =>
       "every design for these initials in the {shape.name} frame has a swash, {outcome}"
-    :too_small(some(size)) => "{at_that_size}; one without prints from {size} mm"
-    :too_small(none) => at_that_size
+    :prints_from(size) => "{at_that_size}; one without prints from {size} mm"
+    :never_prints => at_that_size
   }
 }
 
-fn warn_of_swashes(cause: SwashCause, shape: Frame) {
+fn warn_of_swashes(cause: WithoutSwash, shape: Frame) {
   Log.line("monogram: {swash_warning(cause, shape)}")
 }
 
@@ -197,7 +198,7 @@ fn main() -> u8 {
     any cli.read<Options>(_, _, _, _, _) returned asked { identical(request, asked.request()) }
   }
 
-  claim after selection.choose(_, _) returned _ { deliver(_, _) called }
+  claim after selection.choose(_, _) returned shown { shown.is_empty() or deliver(_, _) called }
 
   // That sheet is what's delivered, no other file is touched, and success means that it was.
   claim before deliver(page, _) { last draw(_, _, _) returned drawn and page == drawn }
@@ -216,15 +217,16 @@ fn main() -> u8 {
   claim before warn_of_swashes(cause, shape) {
     any cli.read<Options>(_, _, _, _, _) returned asked {
       shape == asked.frame and any search.best_designs(_, _) returned best {
-        (cause is :in_every_design) == (every design in best { design.has_swash() })
-          and any selection.cause_of_swashes(ranking, request) returned found {
+        (cause is :no_such_design) == (every design in best { design.has_swash() })
+          and any advice.warning(ranking, request, _) returned some(found) {
             identical((ranking, request, found), (best, asked.request(), cause))
           }
       }
     }
   }
 
-  // A refusal writes nothing.
+  // A refusal is about the request that was turned down, and writes nothing.
+  claim before advice.refusal(ranking, request) { selection.choose(ranking, request) called }
   claim if result is 1 | 2 { deliver never called }
 
   options = cli.read<Options>("monogram") catch e { return cli.report(e) }
@@ -242,8 +244,9 @@ fn main() -> u8 {
   }
 
   request = options.request()
-  shown = selection.choose(designs, request) catch e {
-    (code, message) = explain(e)
+  shown = selection.choose(designs, request)
+  if shown.is_empty() {
+    (code, message) = explain(advice.refusal(designs, request))
     return io.report(code, "monogram: {message}")
   }
 
@@ -252,8 +255,8 @@ fn main() -> u8 {
     return io.report(3, "monogram: couldn't write the sheet: {e}")
   }
 
-  if request.avoids_swashes() and shown.any(one => one.artwork.design.has_swash()) {
-    warn_of_swashes(selection.cause_of_swashes(designs, request), options.frame)
+  if advice.warning(designs, request, shown) is some(cause) {
+    warn_of_swashes(cause, options.frame)
   }
 
   0

@@ -1,7 +1,7 @@
 // Chooses the designs that a request gets. Each is numbered by its place in the search's ranking.
 import ./artwork { Artwork }
 import ./design { Design }
-import ./press { Finest, Press }
+import ./press { Press }
 import ./sheet { Numbered }
 
 pub type Count = Int where it >= 1, "has to be at least 1"
@@ -11,16 +11,7 @@ pub type Swashes = welcome | avoided
 
 pub type Request = sheet(Count, Press?, Swashes) | pick(number: Count, Press)
 
-pub type Refusal =
-  | too_small(prints_from: Int?)  // It would succeed from this whole size, if there is one.
-  // It's too small, and the first size that would succeed has only the swashes that it avoids.
-  | swashes_print_first(prints_from: Int, without_swash_from: Int?)
-  | past_the_last(design_count: Size)
-
-// Why a sheet has swashes, though they were to be avoided.
-pub type SwashCause = in_every_design | too_small(without_swash_from: Int?)
-
-spec fn prints(design: Design, job: Press) -> Bool {
+pub spec fn prints(design: Design, job: Press) -> Bool {
   job.finest_in(design.frame) <= artwork.coarsest_press(design)
 }
 
@@ -40,6 +31,10 @@ spec fn Request.is_met_by(self, number: Int, ranking: [Design]) -> Bool {
   1 <= number <= ranking.size
     and (if self is :pick(wanted, _) { number == wanted })
     and if @job() is some(job) { prints(ranking[number - 1], job) }
+}
+
+pub spec fn Request.is_unmet(self, ranking: [Design]) -> Bool {
+  every number in 1..ranking.size + 1 { not @is_met_by(number, ranking) }
 }
 
 // Avoiding swashes is only a preference. A design is passed over for its swash just when another
@@ -77,43 +72,15 @@ pub spec fn Request.gets(self, shown: [Numbered], ranking: [Design]) -> Bool {
     }
 }
 
-// Whether the request would be given anything, if it were for this size.
-spec fn Request.succeeds_at(self, size: Int, ranking: [Design]) -> Bool {
-  5 <= size <= 1000 and match self {
-    :sheet(_, none, _) => true
-    :sheet(_, some(job), _) => any design in ranking {
-      prints(design, Press { ..job, size: F64(size) })
-    }
-    :pick(number, job) =>
-      number <= ranking.size and prints(ranking[number - 1], Press { ..job, size: F64(size) })
-  }
-}
-
-// Whether this is the smallest whole size at which a design without a swash prints. It's none if
-// there's no such size.
-spec fn is_first_without_swash(named: Int?, ranking: [Design], finest: Finest) -> Bool {
-  (if named is some(size) { prints_without_swash(size, ranking, finest) })
-    and every smaller in 5..(named else 1001) { not prints_without_swash(smaller, ranking, finest) }
-}
-
-spec fn prints_without_swash(size: Int, ranking: [Design], finest: Finest) -> Bool {
-  5 <= size <= 1000 and any design in ranking {
-    not design.has_swash() and prints(design, Press { size: F64(size), finest })
-  }
-}
-
+// Returns no designs if the request has to be refused.
 pub fn choose(ranking: [Design], request: Request) -> List<Numbered> {
-  require not ranking.is_empty()
-
-  claim if succeeds { request.gets(result, ranking) }
+  claim if not result.is_empty() { request.gets(result, ranking) }
 
   // Nobody is refused for the sake of swashes.
-  claim if fails {
-    every number in 1..ranking.size + 1 { not request.is_met_by(number, ranking) }
-  }
+  claim result.is_empty() == request.is_unmet(ranking)
 
   // Nor is anybody shown a swash that they didn't want, while there's a design without one.
-  claim if succeeds and request.avoids_swashes() {
+  claim if request.avoids_swashes() {
     every index, design in ranking {
       if request.is_met_by(index + 1, ranking) and not design.has_swash() {
         every one in result { not one.artwork.design.has_swash() }
@@ -121,44 +88,18 @@ pub fn choose(ranking: [Design], request: Request) -> List<Numbered> {
     }
   }
 
-  // The size that a refusal names is the smallest whole one that would do.
-  claim if fails Refusal.too_small(named) {
-    (if named is some(size) { request.succeeds_at(size, ranking) })
-      and every smaller in 5..(named else 1001) { not request.succeeds_at(smaller, ranking) }
-  }
-
-  // Nobody who wants no swashes is just sent to a size that has nothing else.
-  claim if fails Refusal.too_small(named) and request is :sheet(_, some(job), :avoided) {
-    is_first_without_swash(named, ranking, job.finest)
-  }
-
-  // They're told that size, and then the larger one that has a design without, if there is one.
-  claim if fails Refusal.swashes_print_first(size, larger) {
-    request is :sheet(_, some(job), :avoided)
-      and size == smallest_size(ranking, job.finest)
-      and larger == smallest_without_swash(ranking, job.finest)
-      and size < (larger else 1001)
-  }
-
-  claim if fails Refusal.past_the_last(count) {
-    count == ranking.size and request is :pick(number, _) and number > count
-  }
-
   // Nothing that's given for a size has skipped the check for that size.
-  claim if succeeds and request.job() is some(job) {
+  claim if request.job() is some(job) {
     every one in result { one.artwork.holds(job.finest_in(one.artwork.design.frame)) }
   }
 
   match request {
-    :sheet(count, job, swashes) => {
-      shown = first_allowed(ranking, count, job, swashes)
-      if shown.is_empty() and job is some(refused) {
-        fail sheet_refusal(ranking, refused.finest, swashes)
-      }
-
-      shown
+    :sheet(count, job, swashes) => first_allowed(ranking, count, job, swashes)
+    :pick(number, job) => {
+      design = ranking.get(number - 1) else return []
+      made = artwork_for(design, job) else return []
+      [Numbered { number, artwork: made }]
     }
-    :pick(number, job) => [picked(ranking, number, job)]
   }
 }
 
@@ -223,86 +164,4 @@ fn artwork_for(design: Design, job: Press?) -> Artwork? {
 
   sized = job else return Artwork.plain(design)
   Artwork.repaired(design, sized.finest_in(design.frame))
-}
-
-fn sheet_refusal(ranking: [Design], finest: Finest, swashes: Swashes) -> Refusal {
-  least = smallest_size(ranking, finest)
-  as_asked = if swashes is :avoided { smallest_without_swash(ranking, finest) } else { least }
-  if least is some(size) and as_asked != least { return :swashes_print_first(size, as_asked) }
-  :too_small(least)
-}
-
-// This is for a request that was given swashes in spite of avoiding them.
-pub fn cause_of_swashes(ranking: [Design], request: Request) -> SwashCause {
-  claim (result is :in_every_design)
-    == (request is not :sheet(_, some(_), _) or every design in ranking { design.has_swash() })
-  claim if result is :too_small(named) {
-    request is :sheet(_, some(job), _) and is_first_without_swash(named, ranking, job.finest)
-  }
-
-  if request is :sheet(_, some(job), _) and ranking.any(design => not design.has_swash()) {
-    :too_small(smallest_without_swash(ranking, job.finest))
-  } else {
-    :in_every_design
-  }
-}
-
-fn picked(ranking: [Design], number: Count, job: Press) -> Numbered {
-  design = ranking.get(number - 1) else fail Refusal.past_the_last(ranking.size)
-  made = Artwork.repaired(design, job.finest_in(design.frame))
-    else fail Refusal.too_small(smallest_size([design], job.finest))
-  Numbered { number, artwork: made }
-}
-
-// The smallest whole size at which any of these prints.
-fn smallest_size(designs: [Design], finest: Finest) -> Int? {
-  claim if result is some(size) {
-    5 <= size <= 1000
-      and any design in designs { prints(design, Press { size: F64(size), finest }) }
-  }
-
-  claim every size in 5..(result else 1001) {
-    every design in designs { not prints(design, Press { size: F64(size), finest }) }
-  }
-
-  limits = designs.map(design => artwork.coarsest_press(design))
-  for size in press.least_size..=press.most_size {
-    job = Press { size: F64(size), finest }
-    if any index, design in designs { job.finest_in(design.frame) <= limits[index] } { return size }
-  }
-
-  none
-}
-
-fn smallest_without_swash(ranking: [Design], finest: Finest) -> Int? {
-  claim is_first_without_swash(result, ranking, finest)
-
-  smallest_size(ranking.filter(design => not design.has_swash()), finest)
-}
-
-// A design that prints at some size prints at every larger one.
-pub proof fn larger_prints_too(design: Design, small: Press, large: Press) {
-  require small.size <= large.size, identical(small.finest, large.finest)
-
-  claim if prints(design, small) { prints(design, large) }
-}
-
-// The size that's named gives a sheet with no swash, and one mm less doesn't.
-pub proof fn named_size_gives_no_swash(
-  shown: [Numbered],
-  ranking: [Design],
-  count: Count,
-  job: Press,
-  named: Int,
-) {
-  require is_first_without_swash(named, ranking, job.finest)
-  require Request.sheet(count, job, :avoided).gets(shown, ranking)
-
-  claim if identical(job.size, F64(named)) {
-    every one in shown { not one.artwork.design.has_swash() }
-  }
-
-  claim if identical(job.size, F64(named - 1)) {
-    every one in shown { one.artwork.design.has_swash() }
-  }
 }

@@ -27,15 +27,6 @@ test "a sheet has the first designs that print, and a larger size loses none of 
   expect smaller.size == ranking.size
 }
 
-test "a design prints from the size that its refusal names, and not from one mm less" {
-  made = search.first_design([:k, :s], each(Frame.all)) else panic("they can be woven")
-  finest = each(0.1, 0.15, 0.37, 1.0)
-  size = smallest_size([made], finest) else panic("it prints at some size")
-  expect numbers_at([made], 6, F64(size), finest) == [1]
-  expect numbers_at([made], 6, each(5.0, F64(size - 1)), finest) fails :too_small(some(named))
-    and named == size
-}
-
 test "a pick is the artwork that a sheet has under that number" {
   set_time_limit(120s)
   (ranking, job) = (search.best_designs([:j, :e], :round), Press { size: 25.0, finest: 0.18 })
@@ -44,8 +35,8 @@ test "a pick is the artwork that a sheet has under that number" {
     expect shown.artwork.design == ranking[shown.number - 1]
   }
 
-  expect picked(ranking, 22, Press { ..job, size: 100.0 }).number == 22
-  expect picked(ranking, 23, job) fails :past_the_last(22)
+  expect choose(ranking, :pick(22, Press { ..job, size: 100.0 })).map(one => one.number) == [22]
+  expect choose(ranking, :pick(23, job)) == []
 }
 
 // A slow model of avoiding swashes: ask for every design, and strike out those that have one.
@@ -74,12 +65,9 @@ test "avoiding swashes gives what's left of a long sheet, with the same numbers 
 test "swashes are shown only at the sizes where nothing else prints" {
   set_time_limit(120s)
   ranking = search.best_designs([:j, :w], :round)
-  expect numbers_at(ranking, 6, 12.0, 0.15, :avoided) fails :swashes_print_first(13, some(16))
+  expect numbers_at(ranking, 6, 12.0, 0.15, :avoided) == []
   expect numbers_at(ranking, 6, 13.0, 0.15, :avoided) == [3]
   expect numbers_at(ranking, 6, 15.0, 0.15, :avoided) == numbers_at(ranking, 6, 15.0, 0.15)
   expect numbers_at(ranking, 6, 17.0, 0.15, :avoided) == [6]
   expect numbers_at(ranking, 6, 25.0, 0.15, :avoided) == [2, 6, 9, 21]
 }
-
-expect smallest_size([], 0.15) is none
-expect sheet_refusal([], 0.15, :avoided) == :too_small(none)
