@@ -1,119 +1,18 @@
-// monogram INITIALS [--frame round|oval|diamond] [--count N] [--size MM [--finest MM] [--pick N]]
-//   [--ink COLORS] [--no-swashes] [--out FILE]
+// The command. It reads a request, searches for designs, chooses among them and delivers the SVG.
 import cli
 import io
-import ./advice { Refusal, WithoutSwash }
-import ./alphabet { Letter }
-import ./design { Design }
+import ./advice { WithoutSwash }
+import ./command_line { Options, read_colors, read_initials }
 import ./frame { Frame }
-import ./layout { Initials }
+import ./messages
 import ./palette { Palette }
 import ./press { Press }
 import ./search
-import ./selection { Count, Request, Swashes }
+import ./selection { Request }
 import ./sheet { Numbered }
 
-// Weaves two or three initials together, and writes an SVG sheet of the best designs.
-data Options {
-  initials: Text,         // two or three letters, such as AM, "a & m" or J.R.M.
-  frame: Frame = :round,  // the shape around each design
-  count: Count = 6,       // the most designs to show
-  size: press.Width?,     // the printed width, across the outside of the border
-  finest: press.Finest?,  // the finest line or gap that the press can hold (0.15 by default)
-  pick: Count?,           // write the design with this number by itself, in place of the sheet
-  ink: Text?,             // one color such as #1f3354, or one for each initial with commas between
-  no_swashes: Bool,       // pass over designs that have a swash, unless that would leave none
-  out: cli.File?,         // where to save the sheet, in place of printing it
-}
-  where finest is none or size is not none, "--finest needs --size",
-    pick is none or size is not none, "--pick needs --size"
-
-Options is cli.Cli {
-  initials as "INITIALS",
-  frame as "-f --frame",
-  count as "-n --count",
-  size as "--size MM",
-  finest as "--finest MM",
-  pick as "--pick N",
-  ink as "--ink COLORS",
-  no_swashes as "--no-swashes",
-  out as "-o --out"
-}
-
-fn Options.request(self) -> Request {
-  // Swashes are avoided only if that was asked for, and never for a pick.
-  claim result.avoids_swashes() == (@no_swashes and @pick is none)
-
-  swashes: Swashes = if @no_swashes { :avoided } else { :welcome }
-  size = @size else return :sheet(@count, none, swashes)
-  job = Press { size, finest: @finest else press.usual_finest }
-  if @pick is some(number) { :pick(number, job) } else { :sheet(@count, job, swashes) }
-}
-
-table BadInitials | message: LogLine {
-  unknown_letter  | "initials have to be letters from A to Z"
-  wrong_count     | "give two or three initials"
-}
-
-// The characters that stand for initials, in lower case.
-spec fn initials_in(text: Str) -> [Char] {
-  text.char_list().filter(one => one is not ' ' | '.' | '&' | '+').map(one => one.lower_ascii())
-}
-
-fn read_initials(text: Str) -> Initials {
-  // No initial is dropped, changed or moved.
-  claim if succeeds {
-    result.size == initials_in(text).size
-      and every index, letter in result { letter.name == "{initials_in(text)[index]}" }
-  }
-
-  // Any two or three letters of the alphabet are accepted.
-  claim succeeds
-    == (2 <= initials_in(text).size <= 3
-      and every one in initials_in(text) { Letter.from_name("{one}") is not none })
-
-  var letters = List<Letter>()
-  for character in text.chars {
-    if character is ' ' | '.' | '&' | '+' { continue }
-    letters.push(Letter.from_name("{character.lower_ascii()}") else fail BadInitials.unknown_letter)
-  }
-
-  Initials.of(letters) else fail BadInitials.wrong_count
-}
-
-fn read_colors(ink: Text?, initials: Initials) -> Palette {
-  claim if ink is none { succeeds }
-
-  if ink is some(text) { Palette.read(text, initials.size) } else { Palette.standard() }
-}
-
-// Returns the exit code and the message.
-fn explain(refusal: Refusal) -> (u8, LogLine) {
-  too_fine: LogLine = "that's too fine for the press"
-  match refusal {
-    :too_small(size, none) => (1, "{too_fine}, but it prints from {size} mm")
-    :too_small(size, some(:prints_from(larger))) =>
-      (1, "{too_fine}, but it prints from {size} mm, or from {larger} mm without a swash")
-    :too_small(size, some(:never_prints | :no_such_design)) =>
-      (1, "{too_fine}, but it prints from {size} mm, though only with a swash")
-    :never_prints => (1, "{too_fine}, and no size up to 1000 mm would do")
-    :past_the_last(count) => (2, "--pick is past the last design: there are {count} in all")
-  }
-}
-
-fn swash_warning(cause: WithoutSwash, shape: Frame) -> LogLine {
-  outcome: LogLine = "so the sheet has swashes"
-  at_that_size: LogLine = "no design without a swash prints at that size, {outcome}"
-  match cause {
-    :no_such_design =>
-      "every design for these initials in the {shape.name} frame has a swash, {outcome}"
-    :prints_from(size) => "{at_that_size}; one without prints from {size} mm"
-    :never_prints => at_that_size
-  }
-}
-
 fn warn_of_swashes(cause: WithoutSwash, shape: Frame) {
-  Log.line("monogram: {swash_warning(cause, shape)}")
+  Log.line("monogram: {messages.swash_warning(cause, shape)}")
 }
 
 fn draw(shown: [Numbered], request: Request, colors: Palette) -> Text {
@@ -246,7 +145,7 @@ fn main() -> u8 {
   request = options.request()
   shown = selection.choose(designs, request)
   if shown.is_empty() {
-    (code, message) = explain(advice.refusal(designs, request))
+    (code, message) = messages.explain(advice.refusal(designs, request))
     return io.report(code, "monogram: {message}")
   }
 

@@ -7,16 +7,6 @@ import /test/stems
 
 fn with_tool(scene: fn()) { scenarios.run(main, autostart: false, scene) }
 
-expect read_initials(each("AM", "am", "A & m", "A.M.", "a+m")) == [Letter.a, Letter.m]
-expect read_initials("Z.Z.A") == [Letter.z, Letter.z, Letter.a]
-expect read_initials(each("", "A", "A & ", "ABCD")) fails :wrong_count
-expect read_initials(each("A1", "ÉM", "E\u{301}M", "A<B", "ЖД")) fails :unknown_letter
-
-test "every letter is accepted as an initial, in either case" {
-  letter = each(Letter.all)
-  expect read_initials("{letter.capital()}{letter.name}") == [letter, letter]
-}
-
 test "it prints six designs in round frames, unless it's told otherwise" with scenarios {
   set_time_limit(120s)
   with_tool(() => {
@@ -232,14 +222,6 @@ test "a refused sheet is told if the size that's named gives only swashes" with 
     expect read_file("sheet.svg") is none
   })
 }
-
-expect "{explain(:too_small(34, none)).1}".contains("prints from 34 mm")
-expect explain(:never_prints) is (1, message) and "{message}".contains("no size up to 1000 mm")
-
-expect swash_warning(:no_such_design, :diamond).unquoted().contains("in the diamond frame")
-
-expect swash_warning(:never_prints, :round).unquoted()
-  == "no design without a swash prints at that size, so the sheet has swashes"
 
 test "a bad request is refused with its reason, and writes nothing" with scenarios {
   set_time_limit(120s)
