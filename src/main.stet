@@ -6,7 +6,7 @@ import ./command_line { Options, read_colors, read_initials }
 import ./frame { Frame }
 import ./messages
 import ./palette { Palette }
-import ./press { Press }
+import ./promises
 import ./search
 import ./selection { Request }
 import ./sheet { Numbered }
@@ -38,95 +38,40 @@ fn deliver(page: Str, out: Path?) {
 }
 
 fn main() -> u8 {
-  // Every design that's drawn has the initials that were asked for, in order, and is in the frame
-  // that was asked for. There's at least one, and there are no more than were asked for.
-  claim before draw(shown, _, _) {
-    any cli.read<Options>(_, _, _, _, _) returned asked {
-      1 <= shown.size <= asked.count and any read_initials(text) returned letters {
-        text == asked.initials
-          and every one in shown { one.artwork.design.answers(letters, asked.frame) }
-      }
-    }
-  }
-
-  // With no size, and swashes welcome, they're the first of the best designs, so a larger count
-  // only adds designs at the end.
-  claim before draw(shown, _, _) {
-    any cli.read<Options>(_, _, _, _, _) returned asked {
-      asked.size is not none or asked.no_swashes or any search.best_designs(_, _) returned best {
-        identical(shown.map(one => one.artwork.design), best[..min(asked.count, best.size)])
-      }
-    }
-  }
-
-  // Whatever the options, they're the first that the request allows, under their own numbers.
+  // What's drawn is what was asked for.
   claim before draw(shown, request, _) {
-    any cli.read<Options>(_, _, _, _, _) returned asked {
-      identical(request, asked.request())
-        and any search.best_designs(_, _) returned best { request.gets(shown, best) }
-    }
+    promises.have_initials_frame_and_count(shown)
+      and promises.are_first_allowed(shown, request)
+      and promises.are_best_unless_restricted(shown)
+      and promises.are_checked_for_the_press(shown)
   }
 
-  // Each was checked for the size and the press that were asked for.
-  claim before draw(shown, _, _) {
-    any cli.read<Options>(_, _, _, _, _) returned asked {
-      if asked.size is some(size) {
-        finest = Press { size, finest: asked.finest else 0.15 }.finest_in(asked.frame)
-        every one in shown { one.artwork.holds(finest) }
-      }
-    }
-  }
-
-  // Nobody is turned away: a request that can be read is searched for, and any design that's found
-  // leads to a sheet, unless the request allows none of them.
-  claim after cli.read<Options>(_, _, _, _, _) returned asked {
-    read_initials(asked.initials) called
-  }
-
-  claim after read_initials(_) returned letters { read_colors(_, letters) called }
-  claim after read_colors(_, letters) returned _ { search.best_designs(letters, _) called }
-  claim before search.best_designs(_, shape) {
-    any cli.read<Options>(_, _, _, _, _) returned asked { shape == asked.frame }
-  }
-
-  claim after search.best_designs(_, _) returned best {
-    best.is_empty() or selection.choose(best, _) called
-  }
-
-  claim before selection.choose(_, request) {
-    any cli.read<Options>(_, _, _, _, _) returned asked { identical(request, asked.request()) }
-  }
-
+  // Nobody is turned away while there's a design that meets their request.
+  claim promises.good_request_reaches_selection()
+  claim before search.best_designs(_, shape) { promises.is_frame_asked_for(shape) }
+  claim before selection.choose(_, request) { promises.is_request_asked_for(request) }
   claim after selection.choose(_, _) returned shown { shown.is_empty() or deliver(_, _) called }
 
-  // That sheet is what's delivered, no other file is touched, and success means that it was.
+  // What's drawn is what's delivered, no other file is touched, and success means that it was.
   claim before deliver(page, _) { last draw(_, _, _) returned drawn and page == drawn }
   claim never uses files except [deliver]
   claim if result == 0 { deliver(_, _) returned _ }
 
-  // There's a warning just when a swash is delivered to somebody who asked for none.
+  // A refusal is about the request that was turned down, and writes nothing.
+  claim before advice.refusal(ranking, request) { selection.choose(ranking, request) called }
+  claim if result is 1 | 2 { deliver never called }
+
+  // A warning is true, and there's one just when a swash is delivered to somebody who wanted none.
+  claim before warn_of_swashes(cause, shape) {
+    promises.is_true_warning(cause) and promises.is_frame_asked_for(shape)
+  }
+
   claim if result == 0 {
     any draw(shown, request, _) returned _ {
       (warn_of_swashes(_, _) called)
         == (request.avoids_swashes() and shown.any(one => one.artwork.design.has_swash()))
     }
   }
-
-  // What it says is true of the frame and the finest that were asked for.
-  claim before warn_of_swashes(cause, shape) {
-    any cli.read<Options>(_, _, _, _, _) returned asked {
-      shape == asked.frame and any search.best_designs(_, _) returned best {
-        (cause is :no_such_design) == (every design in best { design.has_swash() })
-          and any advice.warning(ranking, request, _) returned some(found) {
-            identical((ranking, request, found), (best, asked.request(), cause))
-          }
-      }
-    }
-  }
-
-  // A refusal is about the request that was turned down, and writes nothing.
-  claim before advice.refusal(ranking, request) { selection.choose(ranking, request) called }
-  claim if result is 1 | 2 { deliver never called }
 
   options = cli.read<Options>("monogram") catch e { return cli.report(e) }
   initials = read_initials(options.initials) catch e {
