@@ -98,7 +98,7 @@ ranking.
   those without a swash. With `--pick`, you get the design with that number. For these three, it's only
   tested that the count, number, size and finest that you typed are the ones used to choose.
 - `--no-swashes` never causes a refusal. It shows swashes only if nothing else could be shown, and
-  warns just then. That a letter's plain form has no curl is only tested.
+  warns just then. That a letter's roman form has no curl is only tested.
 - The warning blames the frame that you asked for just when every design in it has a swash, and
   otherwise blames the size.
 - No. N is made from the same design, whatever the size, finest or inks, and with or without

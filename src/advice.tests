@@ -2,17 +2,17 @@ import ./frame { Frame }
 import ./search
 import ./selection { Swashes }
 
-fn sheet_at(size: F64, finest: F64, swashes: Swashes = :welcome) -> Request {
-  :sheet(6, Press { size, finest }, swashes)
+fn sheet_at(size: F64, finest_mm: F64, swashes: Swashes = :welcome) -> Request {
+  :sheet(6, Job { size, finest_mm }, swashes)
 }
 
 test "a design prints from the size that its refusal names, and not from one mm less" {
   made = search.first_design([:k, :s], each(Frame.all)) else panic("they can be woven")
-  finest = each(0.1, 0.15, 0.37, 1.0)
-  size = smallest_size([made], finest) else panic("it prints at some size")
-  expect selection.choose([made], sheet_at(F64(size), finest)).map(one => one.number) == [1]
+  finest_mm = each(0.1, 0.15, 0.37, 1.0)
+  size = smallest_size([made], finest_mm) else panic("it prints at some size")
+  expect selection.choose([made], sheet_at(F64(size), finest_mm)).map(one => one.number) == [1]
 
-  too_small = sheet_at(each(5.0, F64(size - 1)), finest)
+  too_small = sheet_at(each(5.0, F64(size - 1)), finest_mm)
   expect selection.choose([made], too_small) == []
   expect refusal([made], too_small) == :too_small(size, none)
 }
@@ -30,7 +30,7 @@ test "a refusal and a warning name the same size for a design without a swash" {
 test "a pick that's past the last design is told how many there are" {
   set_time_limit(120s)
   ranking = search.best_designs([:j, :e], :round)
-  expect refusal(ranking, :pick(23, Press { size: 25.0, finest: 0.18 })) == :past_the_last(22)
+  expect refusal(ranking, :pick(23, Job { size: 25.0, finest_mm: 0.18 })) == :past_the_last(22)
 }
 
 expect smallest_size([], 0.15) is none

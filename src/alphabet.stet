@@ -36,8 +36,8 @@ pub table Letter | width: F64 {
 
 pub fn Letter.capital(self) -> Text { @name.upper_ascii() }
 
-// A plain L can cross another only once, however they're stretched, and that's too few to weave.
-// An H and a W cross only at shallow angles. A plain E can't be woven with a J whose stem comes
+// A roman L can cross another only once, however they're stretched, and that's too few to weave.
+// An H and a W cross only at shallow angles. A roman E can't be woven with a J whose stem comes
 // first. So such letters have a swash form too.
 pub type Form = roman | swash
 

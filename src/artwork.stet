@@ -12,7 +12,7 @@ pub type Artwork {
   pub readonly inks: List<List<Polygon>>,
 }
 
-pub fn Artwork.plain(design: Design) -> Artwork {
+pub fn Artwork.unrepaired(design: Design) -> Artwork {
   claim identical(result.design, design)
 
   inks = List.filled_by(design.glyphs.size, letter => design.ink(letter))
@@ -28,10 +28,10 @@ pub fn Artwork.repaired(design: Design, finest: F64) -> Artwork? {
   if not (finest <= limit) { return none }
 
   // A gap's corner could be too near some other ink, until a wider cut takes it away.
-  var cut = finest
-  while cut < limit {
-    if attempt(design, finest, cut) is some(made) { return made }
-    cut += step
+  var least_gap = finest
+  while least_gap < limit {
+    if attempt(design, finest, least_gap) is some(made) { return made }
+    least_gap += step
   }
 
   attempt(design, finest, limit) else panic("what prints on a coarser press prints on this one")
@@ -48,12 +48,12 @@ pub fn coarsest_press(design: Design) -> F64 {
 // There's no use in trying widths that are closer together than a sheet can show.
 const step = 0.01
 
-// Thickens the border to `finest`, widens the gaps to `cut`, and sees whether that's enough.
-fn attempt(design: Design, finest: F64, cut: F64) -> Artwork? {
+// Thickens the border to `finest`, widens the gaps to `least_gap`, and sees whether that's enough.
+fn attempt(design: Design, finest: F64, least_gap: F64) -> Artwork? {
   claim if result is some(made) { identical(made.design, design) and made.holds(finest) }
 
   inks = List.filled_by(design.glyphs.size, letter => {
-    gaps.pieces(letter, design.glyphs, design.weave, design.placement.pen, cut + rounding)
+    gaps.pieces(letter, design.glyphs, design.weave, design.placement.pen, least_gap + rounding)
   }) catch _ {
     return none
   }
@@ -65,13 +65,16 @@ fn attempt(design: Design, finest: F64, cut: F64) -> Artwork? {
 // Whether no stroke, no part of the border and no paper between those is finer than `finest`.
 pub fn Artwork.holds(self, finest: F64) -> Bool {
   edges = @inks.map(ink => ink.flat_map(piece => piece.edges()))
-  var least = thinnest_stroke(@design)
+  var narrowest = thinnest_stroke(@design)
   for letter, own in edges {
-    for other in edges[..letter] { least = min(least, geometry.least_distance(own, other)) }
-    for edge in own { least = min(least, @border.paper_around(edge.start)) }
+    for other in edges[..letter] {
+      narrowest = min(narrowest, geometry.least_distance(own, other))
+    }
+
+    for edge in own { narrowest = min(narrowest, @border.paper_around(edge.start)) }
   }
 
-  least - rounding >= finest and @border.holds(finest)
+  narrowest - rounding >= finest and @border.holds(finest)
 }
 
 fn thinnest_stroke(design: Design) -> F64 {

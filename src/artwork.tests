@@ -15,14 +15,14 @@ fn rings(frame: Frame) -> Design {
 
 test "a design that needs no repair gets none" {
   linked = rings(each(Frame.all))
-  expect Artwork.repaired(linked, each(0.0, 0.6)) == Artwork.plain(linked)
+  expect Artwork.repaired(linked, each(0.0, 0.6)) == Artwork.unrepaired(linked)
 }
 
 test "a design prints until its thin strokes are too fine, with its gaps cut wider" {
   linked = rings(each(Frame.all))
   hairline = linked.placement.pen.hairline()
   expect Artwork.repaired(linked, hairline) is none
-  expect not Artwork.plain(linked).holds(0.98 * hairline)
+  expect not Artwork.unrepaired(linked).holds(0.98 * hairline)
 
   made = Artwork.repaired(linked, 0.98 * hairline) else panic("it prints")
   expect made.holds(0.98 * hairline) and not made.holds(0.99 * hairline)

@@ -11,9 +11,9 @@ test "a border that's thick enough is left as it is" {
 
 test "only a part that's too fine is thickened, and no further than it has to be" {
   frame = each(Frame.all)
-  (plain, fine, coarse) = (Border(frame), Border(frame, 1.4148), Border(frame, 2.2))
-  expect fine == Border { ..plain, inner: Rule { ..plain.inner, width: 1.415 } }
-  expect 2.2 <= coarse.outer.width < 2.23 and coarse.bead_radius == plain.bead_radius
+  (usual, fine, coarse) = (Border(frame), Border(frame, 1.4148), Border(frame, 2.2))
+  expect fine == Border { ..usual, inner: Rule { ..usual.inner, width: 1.415 } }
+  expect 2.2 <= coarse.outer.width < 2.23 and coarse.bead_radius == usual.bead_radius
 }
 
 test "a thickened border is no larger or smaller" {

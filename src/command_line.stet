@@ -6,22 +6,22 @@ import ./alphabet { Letter }
 import ./frame { Frame }
 import ./layout { Initials }
 import ./palette { Palette }
-import ./press { Press }
+import ./press { Job }
 import ./selection { Count, Request, Swashes }
 
 // Weaves two or three initials together, and writes an SVG sheet of the best designs.
 pub data Options {
-  initials: Text,         // two or three letters, such as AM, "a & m" or J.R.M.
+  initials: Text,  // two or three letters, such as AM, "a & m" or J.R.M.
   frame: Frame = :round,  // the shape around each design
-  count: Count = 6,       // the most designs to show
-  size: press.Width?,     // the printed width, across the outside of the border
-  finest: press.Finest?,  // the finest line or gap that the press can hold (0.15 by default)
-  pick: Count?,           // write the design with this number by itself, in place of the sheet
-  ink: Text?,             // one color such as #1f3354, or one for each initial with commas between
-  no_swashes: Bool,       // pass over designs that have a swash, unless that would leave none
-  out: cli.File?,         // where to save the sheet, in place of printing it
+  count: Count = 6,  // the most designs to show
+  size: press.Width?,  // the printed width, across the outside of the border
+  finest_mm: press.FinestMm?,  // the finest line or gap that the press can hold (0.15 by default)
+  pick: Count?,  // write the design with this number by itself, in place of the sheet
+  ink: Text?,  // one color such as #1f3354, or one for each initial with commas between
+  no_swashes: Bool,  // pass over designs that have a swash, unless that would leave none
+  out: cli.File?,  // where to save the sheet, in place of printing it
 }
-  where finest is none or size is not none, "--finest needs --size",
+  where finest_mm is none or size is not none, "--finest needs --size",
     pick is none or size is not none, "--pick needs --size"
 
 Options is cli.Cli {
@@ -29,7 +29,7 @@ Options is cli.Cli {
   frame as "-f --frame",
   count as "-n --count",
   size as "--size MM",
-  finest as "--finest MM",
+  finest_mm as "--finest MM",
   pick as "--pick N",
   ink as "--ink COLORS",
   no_swashes as "--no-swashes",
@@ -42,7 +42,7 @@ pub fn Options.request(self) -> Request {
 
   swashes: Swashes = if @no_swashes { :avoided } else { :welcome }
   size = @size else return :sheet(@count, none, swashes)
-  job = Press { size, finest: @finest else press.usual_finest }
+  job = Job { size, finest_mm: @finest_mm else press.usual_finest_mm }
   if @pick is some(number) { :pick(number, job) } else { :sheet(@count, job, swashes) }
 }
 

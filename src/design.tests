@@ -38,7 +38,7 @@ test "a placement whose middles are in order and whose stems aren't is rejected"
   spots: List<Spot> = each(
     [spot(:i, 0.0, 0.0), spot(:l, 0.2, -0.3)],
     [spot(:i, 0.0, 0.0), spot(:o, 0.1, 0.0), spot(:l, 0.2, -0.3)],
-    // A swash L's stem is further in than a plain one's.
+    // A swash L's stem is further in than a roman one's.
     [Spot { ..spot(:l, 0.0, 0.0), form: :swash }, spot(:l, 0.1, -0.3)],
   )
   expect design_of(spots) fails Fault.stems_out_of_order

@@ -16,13 +16,14 @@ type Cut = List<F64>
 pub type NoRoom {}
 
 // Returns what's left of one letter's ink. The pieces all run counterclockwise, so they can be
-// filled as one shape. A gap with less than `least` of paper beside its upper stroke is cut wider.
+// filled as one shape. A gap with less than `least_gap` of paper beside its upper stroke is cut
+// wider, and no piece beside a gap may be shorter than that either.
 pub fn pieces(
   letter: Size,
   glyphs: [Glyph],
   woven: Weave,
   pen: Pen,
-  least: F64 = 0.0,
+  least_gap: F64 = 0.0,
 ) -> List<Polygon> {
   var all_pieces = List<Polygon>()
   for stroke, lower in glyphs[letter].ribbons {
@@ -37,15 +38,15 @@ pub fn pieces(
       upper = glyphs[dive.over().letter].ribbons[dive.over().stroke]
       gap = threads.map(across => gap_in_thread(lower, across, dive.under(), upper, pen))
       room = room_around(dive.under(), lower, woven)
-      before = cut_back(gap.map(span => span.from), room.from, joined, lower, upper, least)
-      if length_between(lower, previous, before) < least { fail NoRoom {} }
+      before = cut_back(gap.map(span => span.from), room.from, joined, lower, upper, least_gap)
+      if length_between(lower, previous, before) < least_gap { fail NoRoom {} }
 
       all_pieces.push(piece_between(lower, previous, before))
-      previous = cut_back(gap.map(span => span.to), room.to, joined, lower, upper, least)
+      previous = cut_back(gap.map(span => span.to), room.to, joined, lower, upper, least_gap)
     }
 
     tip = List.filled(threads.size, lower.length())
-    if not dives.is_empty() and length_between(lower, previous, tip) < least { fail NoRoom {} }
+    if not dives.is_empty() and length_between(lower, previous, tip) < least_gap { fail NoRoom {} }
 
     all_pieces.push(piece_between(lower, previous, tip))
   }
@@ -104,18 +105,18 @@ fn room_around(dive: Pass, lower: Ribbon, woven: Weave) -> Span {
   room
 }
 
-// Moves one side of a gap toward `limit`, until it has `least` of paper. A joint can reach into a
-// stroke's body, so the cut also has to miss the `joined` edges of its letter's other strokes.
+// Moves one side of a gap toward `limit`, until it has `least_gap` of paper. A joint can reach into
+// a stroke's body, so the cut also has to miss the `joined` edges of its letter's other strokes.
 fn cut_back(
   take cut: Cut,
   limit: F64,
   joined: [Segment],
   lower: Ribbon,
   upper: Ribbon,
-  least: F64,
+  least_gap: F64,
 ) -> Cut {
-  var width = least
-  while paper_beside(cut, lower, upper) < least {
+  var width = least_gap
+  while paper_beside(cut, lower, upper) < least_gap {
     for index, across in threads {
       cut[index] = next_clear(cut[index], limit, lower, across, upper, width)
     }
@@ -123,7 +124,7 @@ fn cut_back(
     if geometry.least_distance(line_of(cut, lower), joined) < geometry.rounding { fail NoRoom {} }
 
     // A cut is straight between its threads, where a curve can bulge toward it.
-    width += least - paper_beside(cut, lower, upper) + 0.001
+    width += least_gap - paper_beside(cut, lower, upper) + 0.001
   }
 
   cut

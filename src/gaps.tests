@@ -47,9 +47,9 @@ test "a stroke that's never crossed is left as it was" {
   expect ink[2].corners.all(corner => apart.outline.distance_to(corner) < 1e-9)
 }
 
-fn cut_to(glyphs: [Glyph], least: F64) -> List<List<Polygon>> {
+fn widened_to(glyphs: [Glyph], least_gap: F64) -> List<List<Polygon>> {
   woven = Weave(crossings.find(glyphs, pen), 2)
-  [pieces(0, glyphs, woven, pen, least), pieces(1, glyphs, woven, pen, least)]
+  [pieces(0, glyphs, woven, pen, least_gap), pieces(1, glyphs, woven, pen, least_gap)]
 }
 
 fn paper_between(inks: [List<Polygon>]) -> F64 {
@@ -61,14 +61,14 @@ test "a gap that's wide enough is left as it was, and a narrow one is cut just w
   glyphs = arch_and(
     each(bar(-90, 90, 0, :square, :square), stem((-90, -30), (90, 10), 1, :joined, :joined))
   )
-  expect cut_to(glyphs, 1.8) == cut_to(glyphs, 0.0)
+  expect widened_to(glyphs, 1.8) == widened_to(glyphs, 0.0)
 
-  least = each(1.9, 2.5, 3.2)
-  expect least <= paper_between(cut_to(glyphs, least)) < least + 0.005
+  least_gap = each(1.9, 2.5, 3.2)
+  expect least_gap <= paper_between(widened_to(glyphs, least_gap)) < least_gap + 0.005
 }
 
 test "a gap may go beyond its crossing's zone, where nothing is in the way" {
-  expect 6.0 <= paper_between(cut_to(arch_and(bar(-90, 90, 0, :square, :square)), 6.0)) < 6.005
+  expect 6.0 <= paper_between(widened_to(arch_and(bar(-90, 90, 0, :square, :square)), 6.0)) < 6.005
 }
 
 test "a piece is as long as the shortest way across it, even if its ends aren't parallel" {
@@ -76,7 +76,7 @@ test "a piece is as long as the shortest way across it, even if its ends aren't 
   glyphs = arch_and(stem((-90, -30), (90, 10), 1, :joined, :joined))
   foot = glyphs[1].ribbons[0].rungs[0].right
   expect glyphs[0].ribbons[0].outline.distance_to(foot) < 12.0
-  expect cut_to(glyphs, 6.0) fails NoRoom { .. }
+  expect widened_to(glyphs, 6.0) fails NoRoom { .. }
 }
 
 // An upright that goes under a bar at y = 0, and over one at y = `above`.
@@ -92,16 +92,16 @@ test "a wider gap stops short of a serif, a feature and the next crossing" {
     ladder(stem((0, -50), (0, 50), 1, :joined, :joined).identifying(0.1, 0.434), 30),
     ladder(stem((0, -50), (0, 90), 1, :serif, :serif), 12.95),
   )
-  expect paper_between(cut_to(glyphs, 4.95)) >= 4.95
-  expect cut_to(glyphs, 5.05) fails NoRoom { .. }
+  expect paper_between(widened_to(glyphs, 4.95)) >= 4.95
+  expect widened_to(glyphs, 5.05) fails NoRoom { .. }
 }
 
 test "a wider gap stops short of another stroke that joins its own" {
   // This bar's edge is 5 from that of the one above it.
   var glyphs = ladder(stem((0, -50), (0, 90), 1, :serif, :serif), 50)
   glyphs[0].ribbons.push(Ribbon(bar(0, 40, -8.2, :joined, :square), pen))
-  expect paper_between(cut_to(glyphs, 4.95)) >= 4.95
-  expect cut_to(glyphs, each(4.995, 6.0)) fails NoRoom { .. }
+  expect paper_between(widened_to(glyphs, 4.95)) >= 4.95
+  expect widened_to(glyphs, each(4.995, 6.0)) fails NoRoom { .. }
 }
 
 test "wider gaps can't leave too short a piece between them, or at a stroke's end" {
@@ -110,6 +110,6 @@ test "wider gaps can't leave too short a piece between them, or at a stroke's en
   var glyphs = ladder(stem((0, foot), (0, 120), 1, :joined, :joined), 90)
   glyphs[1].ribbons.push(Ribbon(bar(-50, 50, second, :square, :square).identifying(), pen))
   longest = if second == 17.0 { 4.6 } else { 6.9 }
-  expect paper_between(cut_to(glyphs, longest - 0.05)) >= longest - 0.05
-  expect cut_to(glyphs, longest + 0.05) fails NoRoom { .. }
+  expect paper_between(widened_to(glyphs, longest - 0.05)) >= longest - 0.05
+  expect widened_to(glyphs, longest + 0.05) fails NoRoom { .. }
 }

@@ -57,9 +57,9 @@ test "the stems on a sheet stand in the order that was typed" with scenarios {
 test "one ink changes a sheet's letters and borders, and nothing else" with scenarios {
   set_time_limit(120s)
   with_tool(() => {
-    plain = run_command("CO").stdout
+    usual = run_command("CO").stdout
     expect run_command("CO --ink #000000")
-      == CommandResult { stdout: plain.replace("#1f3354", "#000000").replace("#b08a3c", "#000000") }
+      == CommandResult { stdout: usual.replace("#1f3354", "#000000").replace("#b08a3c", "#000000") }
   })
 }
 
@@ -76,7 +76,7 @@ test "a sheet for a size leaves out what doesn't print, and keeps the others' nu
   })
 }
 
-test "a sheet for a size that needs no repairs is the plain sheet" with scenarios {
+test "a sheet for a size that needs no repairs is the sheet with no size" with scenarios {
   set_time_limit(120s)
   with_tool(() => {
     expect run_command("CO --size 1000 --finest 1") == run_command("CO")
@@ -91,7 +91,8 @@ fn artwork_for(request: Str) -> Text {
 
 fn Monogram.shapes(self) -> List<List<Polygon>> { @initials.map(initial => initial.shapes) }
 
-test "a pick that needs no repair is what the plain sheet has, whatever the count" with scenarios {
+test "a pick that needs no repair is what a sheet with no size has, whatever the count"
+    with scenarios {
   set_time_limit(120s)
   with_tool(() => {
     card = artwork_for("AQ --pick 2 --size 60")

@@ -4,19 +4,20 @@ import ./frame { Frame }
 
 pub const least_size = 5
 pub const most_size = 1000
-pub const usual_finest = 0.15
+pub const usual_finest_mm = 0.15
 
 pub type Width = F64 where 5.0 <= it <= 1000.0, "has to be from 5 to 1000"
-pub type Finest = F64 where 0.0 <= it <= 1.0, "has to be from 0 to 1"
+pub type FinestMm = F64 where 0.0 <= it <= 1.0, "has to be from 0 to 1"
 
-// `size` is the width across the outside of the border.
-pub data Press { size: Width, finest: Finest }
+// A print job: a size, on some press. `size` is the width across the outside of the border.
+pub data Job { size: Width, finest_mm: FinestMm }
 
-// The finest line or gap, in the units that this frame is drawn in.
-pub fn Press.finest_in(self, frame: Frame) -> F64 {
-  @finest * 2.0 * border.half_extent(frame).x / @size
+// The finest line or gap, in the units that this frame is drawn in. Throughout the program, a
+// `finest` is in those units, and a `finest_mm` is in mm.
+pub fn Job.finest_in(self, frame: Frame) -> F64 {
+  @finest_mm * 2.0 * border.half_extent(frame).x / @size
 }
 
 test "a round border is 235.8 units across" {
-  expect (Press { size: 23.58, finest: 0.2 }.finest_in(:round) - 2.0).abs() < 1e-9
+  expect (Job { size: 23.58, finest_mm: 0.2 }.finest_in(:round) - 2.0).abs() < 1e-9
 }

@@ -4,7 +4,7 @@ import cli
 import ./advice { WithoutSwash }
 import ./command_line { Options, read_colors, read_initials }
 import ./frame { Frame }
-import ./press { Press }
+import ./press { Job }
 import ./search
 import ./selection { Request }
 import ./sheet { Numbered }
@@ -49,7 +49,7 @@ pub spec fn are_best_unless_restricted(shown: [Numbered]) -> Bool {
 pub spec fn are_checked_for_the_press(shown: [Numbered]) -> Bool {
   any cli.read<Options>(_, _, _, _, _) returned asked {
     if asked.size is some(size) {
-      finest = Press { size, finest: asked.finest else 0.15 }.finest_in(asked.frame)
+      finest = Job { size, finest_mm: asked.finest_mm else 0.15 }.finest_in(asked.frame)
       every one in shown { one.artwork.holds(finest) }
     }
   }

@@ -38,22 +38,22 @@ pub type Ribbon {
 } where rungs.size >= 2
 
 pub fn Ribbon.new(skeleton: Stroke, pen: Pen) -> Ribbon {
-  plain = match skeleton.kind {
+  unfinished = match skeleton.kind {
     :stem => stem_rungs(skeleton, pen)
     :curve => curve_rungs(skeleton, pen)
   }
 
-  length = plain[plain.size - 1].along
+  length = unfinished[unfinished.size - 1].along
   start = Finish.new(skeleton.start, skeleton.kind, pen)
   end = Finish.new(skeleton.end, skeleton.kind, pen)
 
-  var stops = plain.map(rung => rung.along)
+  var stops = unfinished.map(rung => rung.along)
   stops.append(start.stops(length))
   stops.append(end.stops(length).map(stop => length - stop))
   stops.sort_by(stop => stop)
   stops.dedup()
 
-  rungs = stops.map(stop => end.shape(start.shape(rung_at(plain, stop), stop), length - stop))
+  rungs = stops.map(stop => end.shape(start.shape(rung_at(unfinished, stop), stop), length - stop))
   outline = Polygon {
     corners: rungs.map(rung => rung.right) + rungs.reversed().map(rung => rung.left),
   }

@@ -1,7 +1,7 @@
 // Chooses the designs that a request gets. Each is numbered by its place in the search's ranking.
 import ./artwork { Artwork }
 import ./design { Design }
-import ./press { Press }
+import ./press { Job }
 import ./sheet { Numbered }
 
 pub type Count = Int where it >= 1, "has to be at least 1"
@@ -9,14 +9,14 @@ pub type Count = Int where it >= 1, "has to be at least 1"
 // They're only avoided while that leaves a design to show, since any initials get a monogram.
 pub type Swashes = welcome | avoided
 
-pub type Request = sheet(Count, Press?, Swashes) | pick(number: Count, Press)
+pub type Request = sheet(Count, Job?, Swashes) | pick(number: Count, Job)
 
-pub spec fn prints(design: Design, job: Press) -> Bool {
+pub spec fn prints(design: Design, job: Job) -> Bool {
   job.finest_in(design.frame) <= artwork.coarsest_press(design)
 }
 
 // It's none for a sheet that has no size.
-pub fn Request.job(self) -> Press? {
+pub fn Request.job(self) -> Job? {
   match self {
     :sheet(_, job, _) => job
     :pick(_, job) => job
@@ -103,7 +103,7 @@ pub fn choose(ranking: [Design], request: Request) -> List<Numbered> {
   }
 }
 
-fn first_allowed(ranking: [Design], count: Count, job: Press?, swashes: Swashes) -> List<Numbered> {
+fn first_allowed(ranking: [Design], count: Count, job: Job?, swashes: Swashes) -> List<Numbered> {
   claim if not result.is_empty() { Request.sheet(count, job, swashes).gets(result, ranking) }
   claim if result.is_empty() {
     every design in ranking { not can_draw(design, job) }
@@ -151,17 +151,17 @@ fn first_allowed(ranking: [Design], count: Count, job: Press?, swashes: Swashes)
 }
 
 // Whether `artwork_for` would return any, without the cost of making it.
-fn can_draw(design: Design, job: Press?) -> Bool {
+fn can_draw(design: Design, job: Job?) -> Bool {
   claim result == if job is some(sized) { prints(design, sized) }
 
   sized = job else return true
   sized.finest_in(design.frame) <= artwork.coarsest_press(design)
 }
 
-fn artwork_for(design: Design, job: Press?) -> Artwork? {
+fn artwork_for(design: Design, job: Job?) -> Artwork? {
   claim (result is not none) == can_draw(design, job)
   claim if result is some(made) { identical(made.design, design) }
 
-  sized = job else return Artwork.plain(design)
+  sized = job else return Artwork.unrepaired(design)
   Artwork.repaired(design, sized.finest_in(design.frame))
 }

@@ -5,10 +5,10 @@ fn numbers_at(
   ranking: [Design],
   count: Int,
   size: F64,
-  finest: F64,
+  finest_mm: F64,
   swashes: Swashes = :welcome,
 ) -> List<Int> {
-  choose(ranking, :sheet(count, Press { size, finest }, swashes)).map(one => one.number)
+  choose(ranking, :sheet(count, Job { size, finest_mm }, swashes)).map(one => one.number)
 }
 
 test "a sheet has the first designs that print, and a larger size loses none of them" {
@@ -29,13 +29,13 @@ test "a sheet has the first designs that print, and a larger size loses none of 
 
 test "a pick is the artwork that a sheet has under that number" {
   set_time_limit(120s)
-  (ranking, job) = (search.best_designs([:j, :e], :round), Press { size: 25.0, finest: 0.18 })
+  (ranking, job) = (search.best_designs([:j, :e], :round), Job { size: 25.0, finest_mm: 0.18 })
   for shown in choose(ranking, :sheet(99, job, :welcome)) {
     expect choose(ranking, :pick(shown.number, job)) == [shown]
     expect shown.artwork.design == ranking[shown.number - 1]
   }
 
-  expect choose(ranking, :pick(22, Press { ..job, size: 100.0 })).map(one => one.number) == [22]
+  expect choose(ranking, :pick(22, Job { ..job, size: 100.0 })).map(one => one.number) == [22]
   expect choose(ranking, :pick(23, job)) == []
 }
 
@@ -55,7 +55,7 @@ test "avoiding swashes gives what's left of a long sheet, with the same numbers 
     expect choose(ranking, :sheet(count, none, :avoided))
       == struck_out(choose(ranking, :sheet(99, none, :welcome))).first_items(count)
     for size in [20.0, 25.0, 60.0] {
-      job = Press { size, finest: 0.15 }
+      job = Job { size, finest_mm: 0.15 }
       expect choose(ranking, :sheet(count, job, :avoided))
         == struck_out(choose(ranking, :sheet(99, job, :welcome))).first_items(count)
     }

@@ -4,21 +4,21 @@ import ./search
 import ./selection
 import /test/proofreading { lone_monogram, monograms_on, paper_size }
 
-fn plain_sheet(designs: [Design]) -> Text {
+fn sheet_of(designs: [Design]) -> Text {
   svg(selection.choose(designs, :sheet(designs.size, none, :welcome)))
 }
 
 test "the sheet draws each initial's ink exactly as it was cut" {
   made = search.first_design([:j, :q, :a], each(Frame.all)) else panic("they can be woven")
-  page = plain_sheet([made])
+  page = sheet_of([made])
   expect page.contains("<title>Monograms for J · Q · A</title>")
 
   drawn = monograms_on(page)[0].initials.map(initial => initial.shapes)
   expect drawn.size == 3
   for letter, shapes in drawn {
-    cut = made.ink(letter)
-    expect shapes.map(shape => shape.corners.size) == cut.map(piece => piece.corners.size)
-    wanted = cut.flat_map(piece => piece.corners)
+    ink = made.ink(letter)
+    expect shapes.map(shape => shape.corners.size) == ink.map(piece => piece.corners.size)
+    wanted = ink.flat_map(piece => piece.corners)
     for index, corner in shapes.flat_map(shape => shape.corners) {
       expect geometry.distance(corner, wanted[index]) < 0.01
     }
@@ -27,9 +27,9 @@ test "the sheet draws each initial's ink exactly as it was cut" {
 
 test "designs go in rows of three, and the sheet grows to hold them" {
   made = search.first_design([:c, :d], :round) else panic("they can be woven")
-  expect plain_sheet([made]).contains("viewBox=\"0 0 334 444\"")
+  expect sheet_of([made]).contains("viewBox=\"0 0 334 444\"")
 
-  page = plain_sheet(List.filled(4, made))
+  page = sheet_of(List.filled(4, made))
   expect page.contains("viewBox=\"0 0 882 758\"")
   expect page.contains("translate(715 237)\">\n<g id=\"monogram-3\">")
   expect page.contains("translate(167 551)\">\n<g id=\"monogram-4\">")
@@ -37,7 +37,7 @@ test "designs go in rows of three, and the sheet grows to hold them" {
 
 test "the initials are navy, gold and wine red, in that order" {
   made = search.first_design([:j, :q, :a], :round) else panic("they can be woven")
-  drawn = monograms_on(plain_sheet([made]))[0].initials
+  drawn = monograms_on(sheet_of([made]))[0].initials
   expect drawn.map(initial => initial.name) == ["j", "q", "a"]
   expect drawn.map(initial => initial.color) == ["#1f3354", "#b08a3c", "#8a2f42"]
 }
@@ -58,7 +58,7 @@ test "the border has the frame's shape, and the letters and beads keep to their 
   (frame, shape) =
     each((Frame.round, "circle"), (Frame.oval, "wide oval"), (Frame.diamond, "diamond"))
   made = search.first_design([:w, :q], frame) else panic("they can be woven")
-  drawn = monograms_on(plain_sheet([made]))[0]
+  drawn = monograms_on(sheet_of([made]))[0]
   expect drawn.rules.map(one => one.shape()) == [shape, shape]
 
   (inner, outer) = (drawn.rules[0], drawn.rules[1])
@@ -76,7 +76,7 @@ test "the designs are shown in the order given, each with its own number and cap
     search.first_design(initials, :oval) else panic("they can be woven")
   })
 
-  drawn = monograms_on(plain_sheet(designs))
+  drawn = monograms_on(sheet_of(designs))
   expect drawn.map(one => one.id) == ["monogram-1", "monogram-2", "monogram-3", "monogram-4"]
   expect drawn.map(one => one.spelling()) == ["cd", "wm", "ox", "ll"]
   for index, made in designs {
@@ -86,7 +86,7 @@ test "the designs are shown in the order given, each with its own number and cap
 
 test "every border is on the sheet, and none runs into another" {
   made = search.first_design([:c, :d], each(Frame.all)) else panic("they can be woven")
-  page = plain_sheet(List.filled(each(1, 2, 3, 4, 7), made))
+  page = sheet_of(List.filled(each(1, 2, 3, 4, 7), made))
   paper = geometry.Bounds { low: geometry.point(0.0, 0.0), high: paper_size(page) }
   cells = monograms_on(page).map(one => one.bounds())
   for index, cell in cells {

@@ -36,8 +36,11 @@ test "a feature goes on top, or else the placement is rejected" {
   expect Weave([on_feature, crossing(pass(0, 2), pass(1, 2, true))], 2) fails :hidden_feature
 
   // One of two features would have to give way.
-  plain = [2.0, 3.0].map(along => crossing(pass(0, along), pass(1, along)))
-  expect Weave(plain + [crossing(pass(0, 1, true), pass(1, 1, true))], 2) fails :hidden_feature
+  featureless = [2.0, 3.0].map(along => crossing(pass(0, along), pass(1, along)))
+  expect Weave(
+    featureless + [crossing(pass(0, 1, true), pass(1, 1, true))],
+    2,
+  ) fails :hidden_feature
 }
 
 // Follows each letter through the weave in which bit n of `choice` is set if the second stroke of

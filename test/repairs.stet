@@ -61,14 +61,14 @@ fn half_width(tip: Rung) -> F64 {
   max(distance(tip.left, tip.center), distance(tip.right, tip.center))
 }
 
-// A corner that the plain design doesn't have is on a cut that was moved.
+// A corner that the unrepaired design doesn't have is on a cut that was moved.
 fn cutting_flaws(made: Artwork, finest: F64) -> List<Flaw> {
   var found = List<Flaw>()
   for letter, spot in made.design.placement.spots {
-    (plain, strokes) = (made.design.ink(letter), uncut(spot, made.design.placement.pen))
+    (unrepaired, strokes) = (made.design.ink(letter), uncut(spot, made.design.placement.pen))
     for index, piece in made.inks[letter] {
       for corner in piece.corners {
-        if plain[index].corners.has(corner) { continue }
+        if unrepaired[index].corners.has(corner) { continue }
         if strokes.count(one => one.outline.distance_to(corner) < 0.001) != 1 {
           found.push(:cut_joint)
         }

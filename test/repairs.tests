@@ -4,11 +4,11 @@ import /src/search
 // A judge that passed everything would be no use.
 test "it notices what's too fine in a design that wasn't repaired, and cuts that go too far" {
   made = search.first_design([:a, :q], :round) else panic("they can be woven")
-  (plain, pen) = (Artwork.plain(made), made.placement.pen)
-  expect flaws(plain, 0.6) == []
-  expect flaws(plain, 0.61) == [Flaw.fine_border]
-  expect flaws(plain, pen.gap() + 0.02) == [Flaw.fine_paper, :fine_border]
-  expect flaws(plain, pen.hairline() + 0.02) == [Flaw.fine_stroke, :fine_paper, :fine_border]
+  (unrepaired, pen) = (Artwork.unrepaired(made), made.placement.pen)
+  expect flaws(unrepaired, 0.6) == []
+  expect flaws(unrepaired, 0.61) == [Flaw.fine_border]
+  expect flaws(unrepaired, pen.gap() + 0.02) == [Flaw.fine_paper, :fine_border]
+  expect flaws(unrepaired, pen.hairline() + 0.02) == [Flaw.fine_stroke, :fine_paper, :fine_border]
 
   widened = Artwork.repaired(made, 1.4 * pen.gap()) else panic("it prints")
   expect flaws(widened, 1.4 * pen.gap()) == []

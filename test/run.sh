@@ -87,9 +87,9 @@ expect_text out '</svg>'
 
 # The same at the largest size, where only the coarsest press calls for any repairs, and then at a
 # size where many designs are left out.
-cp out plain.svg
+cp out unsized.svg
 expect_exit 0 "$PROGRAM" WMW --frame diamond --count 9223372036854775807 --size 1000
-cmp plain.svg out
+cmp unsized.svg out
 expect_exit 0 "$PROGRAM" WMW --frame diamond --count 9223372036854775807 --size 1000 --finest 1
 expect_count out 'id="monogram-' 44
 expect_exit 0 "$PROGRAM" WMW --frame diamond --count 9223372036854775807 --size 70
