@@ -3,7 +3,8 @@
 import ./border { Border }
 import ./design { Design }
 import ./gaps
-import ./geometry { Polygon, rounding }
+import ./geometry { Polygon }
+import ./precision { place_step, rounding }
 
 pub type Artwork {
   pub readonly design: Design,
@@ -46,7 +47,7 @@ pub fn coarsest_press(design: Design) -> F64 {
 }
 
 // There's no use in trying widths that are closer together than a sheet can show.
-const step = 0.01
+const step = place_step
 
 // Thickens the border to `finest`, widens the gaps to `least_gap`, and sees whether that's enough.
 fn attempt(design: Design, finest: F64, least_gap: F64) -> Artwork? {

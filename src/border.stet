@@ -1,7 +1,8 @@
 // The border around a design: two rules, with a string of beads between them.
 import math { tau }
 import ./frame { Frame }
-import ./geometry { Point, point, rounding }
+import ./geometry { Point, point }
+import ./precision { Precision, rounding }
 
 // `half` is the half width and half height of the line that it follows.
 pub data Rule { half: Point, width: F64 }
@@ -38,7 +39,8 @@ pub fn Border.new(frame: Frame, finest: F64 = 0.0, reach: F64 = 0.0) -> Border {
     inner: Rule { ..even, half: even.half + outward },
     outer: Rule {
       half: frame.half_size() * outer_scale - inward,
-      width: ((outer_width + 2.0 * inward.x / miter(frame)) * 1000.0).round() / 1000.0,
+      // It grows by twice as much as its line moved in, so that its outside stays where it was.
+      width: Precision.width.nearest(outer_width + 2.0 * inward.x / miter(frame)),
     },
     bead_radius: at_least(bead_width, finest) / 2.0,
   }
@@ -46,14 +48,15 @@ pub fn Border.new(frame: Frame, finest: F64 = 0.0, reach: F64 = 0.0) -> Border {
   if beaded.holds(finest) { beaded } else { Border { ..beaded, bead_radius: none } }
 }
 
-// A width that's too fine becomes the next thousandth above the finest.
+// A width that's too fine becomes the next one above the finest that can be written.
 fn at_least(width: F64, finest: F64) -> F64 {
-  if width >= finest { width } else { ((finest * 1000.0).floor() + 1.0) / 1000.0 }
+  if width >= finest { width } else { Precision.width.above(finest) }
 }
 
-// What moves a rule's sides by at least this far. Its place is written in whole hundredths.
+// What moves a rule's sides by at least this far. It's in whole steps, so that writing the rule's
+// place can't move it back.
 fn shift(sideways: F64, frame: Frame) -> Point {
-  point(1.0, 1.0) * ((sideways * miter(frame) * 100.0).ceil() / 100.0)
+  point(1.0, 1.0) * Precision.place.at_or_above(sideways * miter(frame))
 }
 
 // How far a rule's tips move when its sides move by 1. A diamond's corners are square.
@@ -64,11 +67,15 @@ fn miter(frame: Frame) -> F64 {
   }
 }
 
-// Half of the width and the height across the outside of a frame's border.
+// Half of the width and the height across the outside of a frame's border. It's rounded here, so
+// that a size is converted by the same extent that a picked design's file gives.
 pub fn half_extent(frame: Frame) -> Point {
+  // The proof that a larger size prints too needs this.
+  claim 100.0 < result.x < 200.0
+
   overhang = outer_width / 2.0 * miter(frame)
   exact = frame.half_size() * outer_scale + point(overhang, overhang)
-  point((exact.x * 10_000.0).round(), (exact.y * 10_000.0).round()) / 10_000.0
+  point(Precision.extent.nearest(exact.x), Precision.extent.nearest(exact.y))
 }
 
 // Whether none of its rules and beads, nor the paper between them, is finer than `finest`. The

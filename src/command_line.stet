@@ -6,20 +6,20 @@ import ./alphabet { Letter }
 import ./frame { Frame }
 import ./layout { Initials }
 import ./palette { Palette }
-import ./press { Job }
+import ./press { FinestMm, Job, Width }
 import ./selection { Count, Request, Swashes }
 
 // Weaves two or three initials together, and writes an SVG sheet of the best designs.
 pub data Options {
-  initials: Text,  // two or three letters, such as AM, "a & m" or J.R.M.
+  initials: Text,         // two or three letters, such as AM, "a & m" or J.R.M.
   frame: Frame = :round,  // the shape around each design
-  count: Count = 6,  // the most designs to show
-  size: press.Width?,  // the printed width, across the outside of the border
-  finest_mm: press.FinestMm?,  // the finest line or gap that the press can hold (0.15 by default)
-  pick: Count?,  // write the design with this number by itself, in place of the sheet
-  ink: Text?,  // one color such as #1f3354, or one for each initial with commas between
-  no_swashes: Bool,  // pass over designs that have a swash, unless that would leave none
-  out: cli.File?,  // where to save the sheet, in place of printing it
+  count: Count = 6,       // the most designs to show
+  size: Width?,           // the printed width, across the outside of the border
+  finest_mm: FinestMm?,   // the finest line or gap that the press can hold (0.15 by default)
+  pick: Count?,           // write the design with this number by itself, in place of the sheet
+  ink: Text?,             // one color such as #1f3354, or one for each initial with commas between
+  no_swashes: Bool,       // pass over designs that have a swash, unless that would leave none
+  out: cli.File?,         // where to save the sheet, in place of printing it
 }
   where finest_mm is none or size is not none, "--finest needs --size",
     pick is none or size is not none, "--pick needs --size"

@@ -4,6 +4,7 @@ import ./crossings { Glyph }
 import ./frame { Frame }
 import ./gaps
 import ./geometry { Point, Polygon, point }
+import ./precision
 import ./ribbon { Pen, Ribbon }
 import ./stroke { Stroke }
 import ./weave { Weave }
@@ -124,8 +125,8 @@ pub fn Design.ink(self, letter: Size) -> List<Polygon> {
   }
 }
 
-// A sheet rounds to hundredths, so stems that are any closer than this might be drawn in line.
-const least_stem_step = 0.02
+// A sheet rounds each place, so stems that are any closer than this might be drawn in line.
+const least_stem_step = 2.0 * precision.place_step
 
 fn are_stems_in_order(spots: [Spot]) -> Bool {
   every later, spot in spots { spots[..later].all(earlier => is_stem_before(earlier, spot)) }

@@ -2,6 +2,7 @@
 // monogram can be printed in one ink, on any paper, or sent to a cutter.
 import ./crossings { Glyph, Pass }
 import ./geometry { Point, Polygon, Segment, Span }
+import ./precision { rounding }
 import ./ribbon { Pen, Ribbon }
 import ./weave { Weave }
 
@@ -121,7 +122,7 @@ fn cut_back(
       cut[index] = next_clear(cut[index], limit, lower, across, upper, width)
     }
 
-    if geometry.least_distance(line_of(cut, lower), joined) < geometry.rounding { fail NoRoom {} }
+    if geometry.least_distance(line_of(cut, lower), joined) < rounding { fail NoRoom {} }
 
     // A cut is straight between its threads, where a curve can bulge toward it.
     width += least_gap - paper_beside(cut, lower, upper) + 0.001

@@ -7,9 +7,6 @@ pub fn point(x: F64, y: F64) -> Point { vectors.vec2(x, y) }
 
 pub fn distance(a: Point, b: Point) -> F64 { (a - b).length() }
 
-// Places are written to a hundredth of a unit, which can bring two of them this much closer.
-pub const rounding = 0.015
-
 pub fn mix(from: F64, to: F64, fraction: F64) -> F64 { from + (to - from) * fraction }
 
 // Rises from 0 to 1 as its argument does, but starts and stops gently.

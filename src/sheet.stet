@@ -5,6 +5,7 @@ import ./border { Border, Rule }
 import ./frame { Frame }
 import ./geometry { Point, Polygon }
 import ./palette { Color, Palette }
+import ./precision { Precision }
 
 const most_columns = 3
 const margin = 30
@@ -83,14 +84,16 @@ fn outlines(pieces: [Polygon]) -> Text {
 }
 
 // SVG's y points down.
-fn coordinates(place: Point) -> Text { "{place.x.to_fixed(2)},{(-place.y).to_fixed(2)}" }
+fn coordinates(place: Point) -> Text { "{coordinate(place.x)},{coordinate(-place.y)}" }
+
+fn coordinate(x_or_y: F64) -> Text { Precision.place.written(x_or_y) }
 
 fn drawn_border(drawn: Border, color: Color) -> Html {
   var beads = List<Html>()
   if drawn.bead_radius is some(radius) {
     for place in border.bead_places(drawn.frame) {
       beads.push(
-        "<circle cx=\"{place.x.to_fixed(2)}\" cy=\"{place.y.to_fixed(2)}\" r=\"{radius}\"/>"
+        "<circle cx=\"{coordinate(place.x)}\" cy=\"{coordinate(place.y)}\" r=\"{radius}\"/>"
       )
     }
   }
@@ -100,7 +103,7 @@ fn drawn_border(drawn: Border, color: Color) -> Html {
 }
 
 fn drawn_rule(rule: Rule, frame: Frame, color: Color) -> Html {
-  (x, y) = (rule.half.x.to_fixed(2), rule.half.y.to_fixed(2))
+  (x, y) = (coordinate(rule.half.x), coordinate(rule.half.y))
   match frame {
     :round | :oval => "<ellipse rx=\"{x}\" ry=\"{y}\" fill=\"none\" stroke=\"{color}\" stroke-width=\"{rule.width}\"/>"
     :diamond => "<polygon points=\"{x},0 0,{y} -{x},0 0,-{y}\" fill=\"none\" stroke=\"{color}\" stroke-width=\"{rule.width}\"/>"
