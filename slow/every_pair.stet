@@ -2,18 +2,13 @@
 // best dozen are inspected with their repairs too. It takes about a quarter of an hour.
 import /src/alphabet { Letter }
 import /src/frame { Frame }
-import /src/search
 import /test/survey { Survey }
 
 fn main() -> u8 {
   var survey = Survey.new()
   for frame in Frame.all {
     for first in Letter.all {
-      for second in Letter.all {
-        designs = search.best_designs([first, second], frame)
-        survey.inspect(designs, [first, second], frame)
-        survey.inspect_repairs(designs.first_items(12), [first, second], frame)
-      }
+      for second in Letter.all { survey.search_and_inspect([first, second], frame) }
     }
   }
 

@@ -4,8 +4,6 @@
 import random
 import /src/alphabet { Letter }
 import /src/frame { Frame }
-import /src/layout { Initials }
-import /src/search
 import /test/survey { Survey }
 
 fn shuffled_alphabet(edit rng: random.Rng) -> List<Letter> {
@@ -22,10 +20,7 @@ fn main() -> u8 {
       seconds = shuffled_alphabet(edit rng)
       thirds = shuffled_alphabet(edit rng)
       for index, first in Letter.all {
-        initials: Initials = [first, seconds[index], thirds[index]]
-        designs = search.best_designs(initials, frame)
-        survey.inspect(designs, initials, frame)
-        survey.inspect_repairs(designs.first_items(12), initials, frame)
+        survey.search_and_inspect([first, seconds[index], thirds[index]], frame)
       }
     }
   }

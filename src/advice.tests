@@ -1,13 +1,13 @@
 import ./frame { Frame }
 import ./search
-import ./selection { Swashes }
+import /test/samples { design_for }
 
 fn sheet_at(size: F64, finest_mm: F64, swashes: Swashes = :welcome) -> Request {
   :sheet(6, Job { size, finest_mm }, swashes)
 }
 
 test "a design prints from the size that its refusal names, and not from one mm less" {
-  made = search.first_design([:k, :s], each(Frame.all)) else panic("they can be woven")
+  made = design_for([:k, :s], each(Frame.all))
   finest_mm = each(0.1, 0.15, 0.37, 1.0)
   size = smallest_size([made], finest_mm) else panic("it prints at some size")
   expect selection.choose([made], sheet_at(F64(size), finest_mm)).map(one => one.number) == [1]

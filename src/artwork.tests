@@ -1,25 +1,14 @@
-import ./alphabet { Letter }
-import ./design { Placement, Spot }
 import ./frame { Frame }
-import ./geometry { point }
-import ./ribbon { Pen }
 import ./search
-
-fn rings(frame: Frame) -> Design {
-  spots: List<Spot> = [0.0, 0.5].map(x => {
-    Spot { letter: Letter.o, form: :roman, center: point(x, 0.0), height: 1.0, stretch: 1.0 }
-  })
-
-  Design(Placement { spots, pen: Pen { size: 1.0 / 220.0 } }, frame)
-}
+import /test/samples { linked_rings }
 
 test "a design that needs no repair gets none" {
-  linked = rings(each(Frame.all))
+  linked = linked_rings(each(Frame.all))
   expect Artwork.repaired(linked, each(0.0, 0.6)) == Artwork.unrepaired(linked)
 }
 
 test "a design prints until its thin strokes are too fine, with its gaps cut wider" {
-  linked = rings(each(Frame.all))
+  linked = linked_rings(each(Frame.all))
   hairline = linked.placement.pen.hairline()
   expect Artwork.repaired(linked, hairline) is none
   expect not Artwork.unrepaired(linked).holds(0.98 * hairline)

@@ -1,14 +1,8 @@
-fn spot(letter: Letter, x: F64, y: F64, height: F64 = 1.0) -> Spot {
-  Spot { letter, form: :roman, center: point(x, y), height, stretch: 1.0 }
-}
-
-fn design_of(spots: [Spot], frame: Frame = :round) -> Design {
-  Design(Placement { spots, pen: Pen { size: spots[0].height / 220.0 } }, frame)
-}
+import /test/samples { design_of, linked_rings, spot }
 
 test "two rings link, and fill their frame whatever size they were proposed at" {
   (frame, size) = (each(Frame.all), each(0.01, 1.0, 500.0))
-  linked = design_of([spot(:o, 0.0, 0.0, size), spot(:o, size / 2.0, 0.0, size)], frame)
+  linked = linked_rings(frame, height: size)
   expect linked.weave.crossings.size == 2 and linked.weave.unevenness == 0
 
   reaches = (linked.ink(0) + linked.ink(1))

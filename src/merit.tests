@@ -1,14 +1,9 @@
 // The weights are a matter of taste, so these test only which of two designs is preferred.
-import ./design { Placement, Spot }
-import ./ribbon { Pen }
+import /test/samples { linked_rings }
 
-// Two linked rings. The second is `offset` from the first, and both are 1 high.
+// These have a bolder pen than the other tests' rings.
 fn rings(offset: Point = point(0.5, 0.0), stretch: F64 = 1.0, pen_size: F64 = 0.005) -> Design {
-  spots = [point(0.0, 0.0), offset].map(center => {
-    Spot { letter: :o, form: :roman, center, height: 1.0, stretch }
-  })
-
-  Design(Placement { spots, pen: Pen { size: pen_size } }, :round)
+  linked_rings(:round, offset, stretch, pen_size)
 }
 
 test "natural, bold letters that stand apart and don't climb are preferred" {

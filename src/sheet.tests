@@ -1,15 +1,15 @@
 import ./alphabet { Letter }
 import ./design { Design }
-import ./search
 import ./selection
 import /test/proofreading { lone_monogram, monograms_on, paper_size }
+import /test/samples { design_for }
 
 fn sheet_of(designs: [Design]) -> Text {
   svg(selection.choose(designs, :sheet(designs.size, none, :welcome)))
 }
 
 test "the sheet draws each initial's ink exactly as it was cut" {
-  made = search.first_design([:j, :q, :a], each(Frame.all)) else panic("they can be woven")
+  made = design_for([:j, :q, :a], each(Frame.all))
   page = sheet_of([made])
   expect page.contains("<title>Monograms for J · Q · A</title>")
 
@@ -26,7 +26,7 @@ test "the sheet draws each initial's ink exactly as it was cut" {
 }
 
 test "designs go in rows of three, and the sheet grows to hold them" {
-  made = search.first_design([:c, :d], :round) else panic("they can be woven")
+  made = design_for([:c, :d], :round)
   expect sheet_of([made]).contains("viewBox=\"0 0 334 444\"")
 
   page = sheet_of(List.filled(4, made))
@@ -36,14 +36,14 @@ test "designs go in rows of three, and the sheet grows to hold them" {
 }
 
 test "the initials are navy, gold and wine red, in that order" {
-  made = search.first_design([:j, :q, :a], :round) else panic("they can be woven")
+  made = design_for([:j, :q, :a], :round)
   drawn = monograms_on(sheet_of([made]))[0].initials
   expect drawn.map(initial => initial.name) == ["j", "q", "a"]
   expect drawn.map(initial => initial.color) == ["#1f3354", "#b08a3c", "#8a2f42"]
 }
 
 test "the initials have the inks that were chosen, and the border has the first" {
-  made = search.first_design([:j, :q, :a], each(Frame.all)) else panic("they can be woven")
+  made = design_for([:j, :q, :a], each(Frame.all))
   drawn = monograms_on(
     svg(
       selection.choose([made], :sheet(1, none, :welcome)),
@@ -57,7 +57,7 @@ test "the initials have the inks that were chosen, and the border has the first"
 test "the border has the frame's shape, and the letters and beads keep to their sides of it" {
   (frame, shape) =
     each((Frame.round, "circle"), (Frame.oval, "wide oval"), (Frame.diamond, "diamond"))
-  made = search.first_design([:w, :q], frame) else panic("they can be woven")
+  made = design_for([:w, :q], frame)
   drawn = monograms_on(sheet_of([made]))[0]
   expect drawn.rules.map(one => one.shape()) == [shape, shape]
 
@@ -73,7 +73,7 @@ test "the border has the frame's shape, and the letters and beads keep to their 
 
 test "the designs are shown in the order given, each with its own number and caption" {
   designs = [[Letter.c, :d], [Letter.w, :m], [Letter.o, :x], [Letter.l, :l]].map(initials => {
-    search.first_design(initials, :oval) else panic("they can be woven")
+    design_for(initials, :oval)
   })
 
   drawn = monograms_on(sheet_of(designs))
@@ -85,7 +85,7 @@ test "the designs are shown in the order given, each with its own number and cap
 }
 
 test "every border is on the sheet, and none runs into another" {
-  made = search.first_design([:c, :d], each(Frame.all)) else panic("they can be woven")
+  made = design_for([:c, :d], each(Frame.all))
   page = sheet_of(List.filled(each(1, 2, 3, 4, 7), made))
   paper = geometry.Bounds { low: geometry.point(0.0, 0.0), high: paper_size(page) }
   cells = monograms_on(page).map(one => one.bounds())
@@ -97,7 +97,7 @@ test "every border is on the sheet, and none runs into another" {
 
 test "a design by itself has nothing around it, and its border touches all four sides" {
   frame = each(Frame.all)
-  made = search.first_design([:c, :d], frame) else panic("they can be woven")
+  made = design_for([:c, :d], frame)
   repaired = Artwork.repaired(made, each(0.0, artwork.coarsest_press(made))) else panic("it prints")
   page = by_itself(Numbered { number: 7, artwork: repaired }, 40.0, Palette.standard())
   expect not page.contains(each("<text", "<title", "<rect"))

@@ -253,12 +253,8 @@ fn is_speck(piece: Polygon, least: F64) -> Bool {
 }
 
 fn come_within(ink: Ink, other: Ink, least: F64) -> Bool {
-  other_edges = edges(other)
-  edges(ink).any(a => {
+  other_edges = other.flat_map(piece => piece.edges())
+  ink.flat_map(piece => piece.edges()).any(a => {
     other_edges.any(b => a.bounds().is_near(b.bounds(), least) and a.bridge_to(b).length() < least)
   })
-}
-
-fn edges(ink: Ink) -> List<Segment> {
-  ink.flat_map(piece => List.filled_by(piece.corners.size, index => piece.edge(index)))
 }

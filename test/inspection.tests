@@ -1,13 +1,7 @@
 // An inspection that passed everything would be no use, so these spoil a design in each way.
-fn spot(letter: Letter, x: F64, y: F64) -> Spot {
-  Spot { letter, form: :roman, center: point(x, y), height: 1.0, stretch: 1.0 }
-}
+import ./samples { design_of, linked_rings, spot }
 
-fn print_of(spots: [Spot]) -> Print {
-  Print.of(Design(Placement { spots, pen: Pen { size: 1.0 / 220.0 } }, :round))
-}
-
-fn linked_rings() -> Print { print_of([spot(:o, 0.0, 0.0), spot(:o, 0.5, 0.0)]) }
+fn print_of(spots: [Spot]) -> Print { Print.of(design_of(spots)) }
 
 fn Print.breaches_as_asked(self) -> List<Breach> {
   @breaches(@placement.spots.map(one => one.letter), @frame)
@@ -55,13 +49,13 @@ test "it notices stems that are out of order or in line, even with a letter betw
 }
 
 test "it notices a letter that has no gap" {
-  var spoiled = linked_rings()
+  var spoiled = Print.of(linked_rings())
   spoiled.leave_uncut(each(0, 1))
   expect spoiled.breaches_as_asked() == [Breach.not_one_upper_stroke, :never_under, :letters_touch]
 }
 
 test "it notices a letter that's under at every crossing" {
-  var spoiled = linked_rings()
+  var spoiled = Print.of(linked_rings())
   spoiled.leave_uncut(0)
   ring = uncut(spoiled.placement.spots[1], spoiled.placement.pen)[0]
   spoiled.inks[1] = [square(ring.rung(ring.length() / 8.0).center, 5.0)]
@@ -70,7 +64,7 @@ test "it notices a letter that's under at every crossing" {
 }
 
 test "it notices a crossing that wasn't counted" {
-  expect Print { ..linked_rings(), crossing_count: 3 }.breaches_as_asked()
+  expect Print { ..Print.of(linked_rings()), crossing_count: 3 }.breaches_as_asked()
     == [Breach.miscounted_crossings]
 }
 
@@ -82,7 +76,7 @@ test "it measures a crossing's angle, whichever way the strokes run" {
 }
 
 test "it notices rings that cross at a shallow angle" {
-  var spoiled = linked_rings()
+  var spoiled = Print.of(linked_rings())
   spoiled.placement.spots[1].center.x = spoiled.placement.spots[0].center.x + 20.0
   expect spoiled.breaches_as_asked().has(:shallow_angle)
 }
@@ -100,7 +94,7 @@ test "it notices the hole where two pieces run opposite ways" {
 }
 
 test "it notices a stray speck" {
-  var spoiled = linked_rings()
+  var spoiled = Print.of(linked_rings())
   spoiled.inks[0].push(square(point(0.0, 0.0), 1.0))
   expect spoiled.breaches_as_asked() == [Breach.stray_ink, :speck]
 }

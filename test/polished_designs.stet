@@ -4,7 +4,6 @@
 import /src/alphabet { Letter }
 import /src/frame { Frame }
 import /src/layout { Initials }
-import /src/search
 import ./survey { Survey }
 
 fn requests(frame: Frame) -> List<Initials> {
@@ -28,11 +27,7 @@ fn requests(frame: Frame) -> List<Initials> {
 fn main() -> u8 {
   var survey = Survey.new()
   for frame in Frame.all {
-    for initials in requests(frame) {
-      designs = search.best_designs(initials, frame)
-      survey.inspect(designs, initials, frame)
-      survey.inspect_repairs(designs.first_items(12), initials, frame)
-    }
+    for initials in requests(frame) { survey.search_and_inspect(initials, frame) }
   }
 
   survey.report()

@@ -1,9 +1,9 @@
 import /src/geometry { Polygon, point }
-import /src/search
+import ./samples { design_for }
 
 // A judge that passed everything would be no use.
 test "it notices what's too fine in a design that wasn't repaired, and cuts that go too far" {
-  made = search.first_design([:a, :q], :round) else panic("they can be woven")
+  made = design_for([:a, :q], :round)
   (unrepaired, pen) = (Artwork.unrepaired(made), made.placement.pen)
   expect flaws(unrepaired, 0.6) == []
   expect flaws(unrepaired, 0.61) == [Flaw.fine_border]

@@ -9,9 +9,8 @@ const one_stemmed = "bdefijklprty"
 pub fn stem_middle(name: Str, shapes: [Polygon]) -> F64? {
   if not one_stemmed.contains(name) { return none }
 
-  uprights = shapes
-    .flat_map(shape => List.filled_by(shape.corners.size, index => shape.edge(index)))
-    .filter(edge => is_in_line(edge.start.x, edge.end.x))
+  uprights =
+    shapes.flat_map(shape => shape.edges()).filter(edge => is_in_line(edge.start.x, edge.end.x))
   one = fullest_line(uprights)
   other = fullest_line(uprights.filter(edge => not is_in_line(edge.start.x, one)))
   ((one * 100.0).round() + (other * 100.0).round()) / 200.0

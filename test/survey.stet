@@ -4,12 +4,20 @@ import /src/artwork { Artwork }
 import /src/design { Design }
 import /src/frame { Frame }
 import /src/layout { Initials }
+import /src/search
 import ./inspection { Print }
 import ./repairs
 
 pub type Survey { inspected: Int, complaints: Int }
 
 pub fn Survey.new() -> Survey { Survey { inspected: 0, complaints: 0 } }
+
+// Inspects all the designs that a user could get, and the repairs to the best dozen.
+pub fn Survey.search_and_inspect(edit self, initials: Initials, frame: Frame) {
+  designs = search.best_designs(initials, frame)
+  @inspect(designs, initials, frame)
+  @inspect_repairs(designs.first_items(12), initials, frame)
+}
 
 // Logs a complaint if there are no designs, and one for each that breaks a rule.
 pub fn Survey.inspect(edit self, designs: [Design], initials: Initials, frame: Frame) {
@@ -22,7 +30,7 @@ pub fn Survey.inspect(edit self, designs: [Design], initials: Initials, frame: F
 
 // Does the same for their repairs: at the smallest size that each prints at, and at two larger
 // ones.
-pub fn Survey.inspect_repairs(edit self, designs: [Design], initials: Initials, frame: Frame) {
+fn Survey.inspect_repairs(edit self, designs: [Design], initials: Initials, frame: Frame) {
   verdicts = parallel.map(designs, made => {
     limit = artwork.coarsest_press(made)
     [limit, 0.93 * limit, 0.62 * limit].flat_map(finest => {
