@@ -28,7 +28,10 @@ pub fn Artwork.repaired(design: Design, finest: F64) -> Artwork? {
   limit = coarsest_press(design)
   if not (finest <= limit) { return none }
 
-  // A gap's corner could be too near some other ink, until a wider cut takes it away.
+  // No known request needs a second try: none of the 46,784 designs for the 676 pairs did, each in
+  // one frame and at six sizes. But only `limit` is known to work. The first try fails if a gap is
+  // too narrow by a float's last bit, as one test arranges. It would also fail if a gap's corner
+  // were too near some other ink, until a wider cut took it away.
   var least_gap = finest
   while least_gap < limit {
     if attempt(design, finest, least_gap) is some(made) { return made }
@@ -41,6 +44,8 @@ pub fn Artwork.repaired(design: Design, finest: F64) -> Artwork? {
 // The largest `finest` that a design can be repaired for. This alone decides whether it prints, so
 // one that prints at some size prints at every larger one.
 pub fn coarsest_press(design: Design) -> F64 {
+  // No repair thickens a stroke, so it starts from the thinnest. It ends at the latest when
+  // `finest` is below `-rounding`. No gap is then widened, and even a measure of 0 passes.
   var finest = thinnest_stroke(design) - rounding
   while attempt(design, finest, finest) is none { finest -= step }
   finest

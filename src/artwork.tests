@@ -17,6 +17,20 @@ test "a design prints until its thin strokes are too fine, with its gaps cut wid
   expect made.holds(0.98 * hairline) and not made.holds(0.99 * hairline)
 }
 
+test "a gap that's too narrow by a float's last bit is widened on the second try" {
+  // These gaps are just over 1 and `finest` is just under, where floats are twice as close. So its
+  // last bit is lost when `rounding` is added, and the first try sees nothing to widen.
+  linked = linked_rings(pen_size: 0.00408)
+  edges = [0, 1].map(letter => linked.ink(letter).flat_map(piece => piece.edges()))
+  paper = geometry.least_distance(edges[1], edges[0])
+  finest = (paper - rounding).nextafter(paper)
+  expect finest < 1.0 < paper
+  expect attempt(linked, finest, finest) is none
+
+  made = Artwork.repaired(linked, finest) else panic("it prints")
+  expect made.holds(finest) and made == attempt(linked, finest, finest + step)
+}
+
 test "a design doesn't print if two letters are too close where no gap can be widened" {
   set_time_limit(120s)
   close = search.best_designs([:n, :k], :diamond)[8]

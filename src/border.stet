@@ -18,7 +18,12 @@ pub type Border {
 // These are multiples of the frame's room.
 const inner_scale = 1.05
 pub const outer_scale = 1.17
-const bead_scale = (inner_scale + outer_scale) / 2.0 - 0.003
+const bead_scale = (inner_scale + outer_scale) / 2.0 - bead_inset
+
+// The outer rule is the thicker, so the middle of the paper between the rules is further in than
+// the middle of their lines. This centers the beads on it in the round frame, and nearly does in
+// the others.
+const bead_inset = (outer_width - inner_width) / 4.0 / Frame.round.half_width
 
 const inner_width = 0.6
 const outer_width = 1.8

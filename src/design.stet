@@ -155,6 +155,11 @@ fn strokes_at(spot: Spot) -> List<Stroke> {
   spot.letter.strokes(spot.form).map(skeleton => skeleton.stretched(spot.size() / 100.0, corner))
 }
 
+// Roughly how far ink reaches beyond a center line, for a pen of size 1. Sideways that's half of a
+// thick stem with its serif, and up or down it's a drop's radius. It needn't be exact, since
+// `Design.new` rejects any placement whose ink still leaves the frame.
+const ink_margin = point(11.0, 4.0)
+
 // Centers the letters, and makes them as large as they can be with room left for their ink.
 fn fitted(placement: Placement, frame: Frame) -> Placement {
   var places = List<Point>()
@@ -166,7 +171,7 @@ fn fitted(placement: Placement, frame: Frame) -> Placement {
 
   middle = frame.middle_of(places)
   reach = places.map(place => frame.reach(place - middle)).max() else panic("letters have strokes")
-  scale = 1.0 / (reach + frame.reach(point(11.0, 4.0) * placement.pen.size))
+  scale = 1.0 / (reach + frame.reach(ink_margin * placement.pen.size))
   spots = placement.spots.map(spot => Spot {
     ..spot,
     center: (spot.center - middle) * scale,

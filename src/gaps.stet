@@ -106,6 +106,10 @@ fn room_around(dive: Pass, lower: Ribbon, woven: Weave) -> Span {
   room
 }
 
+// Each round of `cut_back` asks for this much more than was lacking, or it might creep toward
+// `least_gap` and never get there. It's too little for a sheet to show.
+const overshoot = 0.001
+
 // Moves one side of a gap toward `limit`, until it has `least_gap` of paper. A joint can reach into
 // a stroke's body, so the cut also has to miss the `joined` edges of its letter's other strokes.
 fn cut_back(
@@ -125,7 +129,7 @@ fn cut_back(
     if geometry.least_distance(line_of(cut, lower), joined) < rounding { fail NoRoom {} }
 
     // A cut is straight between its threads, where a curve can bulge toward it.
-    width += least_gap - paper_beside(cut, lower, upper) + 0.001
+    width += least_gap - paper_beside(cut, lower, upper) + overshoot
   }
 
   cut
